@@ -1,0 +1,15 @@
+# Notes
+
+## Open questions about the spec
+- **How exact is a timestamp?** A clock's reading is rounded down, so on a fast link a message can seem to take less than no time. Taken literally, that would be a jump. So a reading `t` stands for any time from `t` to `t + 1` by default. The caller can set that tick for each clock, and 0 means exact.
+- **Does the exchange that reveals a jump belong to the new epoch?** The jump may have come in the middle of it, and then its request is an old one. So the new epoch begins with the first message that doesn't fit: the whole exchange if that's the request, and otherwise just the reply.
+- **How far can a steady clock drift?** The spec gives no limit, so by default any rate that isn't negative is possible. The caller can give a limit.
+- **Which way round is an offset?** It's local minus remote, so it's what to add to a remote time. NTP uses the opposite sign.
+
+## Rules that must always hold
+1. While both clocks run steadily, the true local time, offset and drift are inside the ranges that I'm given, whatever the delays are.
+2. While both clocks run steadily, I'm never told that one jumped.
+3. As soon as no line fits the exchanges, a new epoch begins, and nothing from before it affects my answers.
+4. My ranges are as narrow as if every exchange of the epoch had been kept.
+5. Only points that limit the possible lines are kept.
+6. No timestamp that a peer sends can crash my program or overflow a comparison, and an exchange that's refused changes nothing.

@@ -1,0 +1,3 @@
+# clock_drift
+
+Estimates the offset and drift between two clocks from delayed timestamps.
