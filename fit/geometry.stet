@@ -1,0 +1,60 @@
+// Points and slopes in the plane where x is remote time and y is local time. Nothing here rounds.
+
+// The sum or difference of two coordinates fits in an Int, so the product of two of those fits in
+// an i128.
+pub const max_coordinate = 4_600_000_000_000_000_000
+
+pub type Coordinate = Int where -max_coordinate <= it <= max_coordinate
+pub type Distance = Int where -2 * max_coordinate <= it <= 2 * max_coordinate
+
+pub data Point { x: Coordinate, y: Coordinate }
+
+// Reflects a point through the origin. That keeps every slope, and swaps "above" with "below".
+pub fn Point.mirrored(self) -> Point { Point { x: -@x, y: -@y } }
+
+// The fraction rise / run, which needn't be in its lowest terms.
+pub data Slope { rise: Distance, run: Distance } where run > 0
+
+pub fn slope_between(left: Point, right: Point) -> Slope {
+  require left.x < right.x
+
+  Slope { rise: right.y - left.y, run: right.x - left.x }
+}
+
+pub fn Slope.is_less_than(self, other: Slope) -> Bool {
+  i128(@rise) * other.run < i128(other.rise) * @run
+}
+
+// The height at x of the line that has this slope and goes through a point, rounded up.
+pub fn Slope.height_at(self, through: Point, x: Coordinate) -> i128 {
+  through.y - (i128(@rise) * (through.x - x)).floor_div(@run)
+}
+
+// The slopes from low to high, including both. If high is none, there's no upper limit.
+pub data SlopeRange { low: Slope, high: Slope? }
+
+// Keeps the slopes at which a line can pass on or under the ceiling, and on or over the floor.
+// Returns none if that leaves no slope.
+pub fn SlopeRange.narrowed(self, ceiling: Point, floor: Point) -> SlopeRange? {
+  if floor.x < ceiling.x {
+    @at_most(slope_between(floor, ceiling))
+  } else if ceiling.x < floor.x {
+    @at_least(slope_between(ceiling, floor))
+  } else if floor.y <= ceiling.y {
+    self
+  } else {
+    none
+  }
+}
+
+fn SlopeRange.at_most(self, limit: Slope) -> SlopeRange? {
+  if limit.is_less_than(@low) { return none }
+  if @high is some(high) and not limit.is_less_than(high) { return self }
+  SlopeRange { low: @low, high: limit }
+}
+
+fn SlopeRange.at_least(self, limit: Slope) -> SlopeRange? {
+  if @high is some(high) and high.is_less_than(limit) { return none }
+  if not @low.is_less_than(limit) { return self }
+  SlopeRange { low: limit, high: @high }
+}
