@@ -4,7 +4,9 @@ import ./geometry { Coordinate, Point, Slope, SlopeRange, slope_between }
 
 // The points run from left to right, and each edge is steeper than the one before. New points
 // usually arrive at one end and old ones leave by the other, so they're in a Deque.
-pub type Hull { pub readonly points: Deque<Point> = Deque() }
+pub type Hull { pub readonly points: Deque<Point> }
+
+pub fn Hull.new() -> Hull { Hull { points: Deque() } }
 
 // Adds a ceiling, and drops those that lie on or over the new hull.
 pub fn Hull.insert(edit self, point: Point) {

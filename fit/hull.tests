@@ -1,7 +1,7 @@
 type Small = Int where -6 <= it <= 6
 
 fn hull_of(pairs: [(Int, Int)]) -> Hull {
-  var hull = Hull {}
+  var hull = Hull.new()
   for (x, y) in pairs { hull.insert(Point { x, y }) }
   hull
 }
@@ -55,5 +55,5 @@ test "the highest line follows an edge inside the hull, and the extreme slopes o
   expect hull.highest_at(35, slopes(0, 4)) == 80
   expect hull.highest_at(30, slopes(0, none)) == 60
   expect hull.highest_at(31, slopes(0, none)) is none
-  expect Hull {}.highest_at(0, slopes(0, 4)) is none
+  expect Hull.new().highest_at(0, slopes(0, 4)) is none
 }

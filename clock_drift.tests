@@ -1,0 +1,97 @@
+const exact = Options { local_tick: 0, remote_tick: 0 }
+
+fn exchange(t1: Int, t2: Int, t3: Int, t4: Int) -> Exchange {
+  Exchange { local_sent: t1, remote_received: t2, remote_sent: t3, local_received: t4 }
+}
+
+// A round trip that takes 5 each way, while the local clock is ahead by the offset.
+fn trip(remote: Int, offset: Int) -> Exchange {
+  exchange(remote + offset - 5, remote, remote, remote + offset + 5)
+}
+
+fn settled(options: Options = exact) -> Estimator {
+  var estimator = Estimator.new(options)
+  for remote in [0, 100] { _ = estimator.add(trip(remote, 1000)) }
+  estimator
+}
+
+test "it takes two exchanges to convert a later time" {
+  var estimator = Estimator.new(exact)
+  expect estimator.to_local(0) is none
+  expect estimator.add(trip(0, 1000)) == :same_epoch
+  expect estimator.to_local(0) == Interval { low: 995, high: 1005 }
+  expect estimator.to_local(200) is none
+  expect estimator.add(trip(100, 1000)) == :same_epoch
+  expect estimator.to_local(50) == Interval { low: 1045, high: 1055 }
+  expect estimator.to_local(200) == Interval { low: 1185, high: 1215 }
+}
+
+test "a slow exchange adds nothing" {
+  var estimator = settled()
+  expect estimator.add(exchange(1000, 50, 50, 1100)) == :same_epoch
+  expect estimator == settled()
+}
+
+test "a link that's quicker than a tick isn't taken for a jump" {
+  var rounded = Estimator.new(), literal = Estimator.new(exact)
+
+  // The local clock is half a tick ahead, and messages take no time.
+  for (local, remote) in [(0, 0), (11, 10), (20, 20)] {
+    _ = rounded.add(exchange(local, remote, remote, local))
+    _ = literal.add(exchange(local, remote, remote, local))
+  }
+
+  expect rounded.epoch == 0 and literal.epoch == 1
+}
+
+test "after a jump either way, only the new exchanges count" {
+  var estimator = settled()
+  offset = each(500, 1500)
+  expect estimator.add(trip(200, offset)) == :new_epoch
+  expect estimator.epoch == 1 and estimator.to_local(250) is none
+  expect estimator.add(trip(300, offset)) == :same_epoch
+  expect estimator.add(trip(400, offset)) == :same_epoch
+  expect estimator.to_local(350) == Interval { low: 345 + offset, high: 355 + offset }
+}
+
+test "a request from before a jump doesn't get into the new epoch" {
+  var estimator = settled()
+
+  // The local clock is set back by 60, while the remote side holds the request.
+  expect estimator.add(exchange(1295, 300, 400, 1405 - 60)) == :new_epoch
+  for remote in [500, 600] { expect estimator.add(trip(remote, 940)) == :same_epoch }
+  expect estimator.to_local(300) is some(local) and local.low <= 1240 <= local.high
+}
+
+test "a clock that runs backward within an exchange has jumped" {
+  var estimator = settled()
+  backward = each(exchange(1300, 200, 200, 1299), exchange(1100, 201, 200, 1300))
+  expect estimator.add(backward) == :new_epoch
+  expect estimator.point_count() == 1 and estimator.to_local(200) is none
+}
+
+test "a timestamp that's out of range is refused, and changes nothing" {
+  var estimator = settled(), times = [1195, 200, 200, 1205]
+  timestamp = each(max_timestamp + 1, -max_timestamp - 1, Int.max_value(), Int.min_value())
+  times[each(0..4)] = timestamp
+  expect estimator.add(exchange(times[0], times[1], times[2], times[3])) fails OutOfRange { .. }
+  expect estimator == settled()
+  expect estimator.to_local(timestamp) fails OutOfRange { .. }
+}
+
+test "the whole range of timestamps is exact" {
+  var estimator = Estimator.new(exact)
+  far = max_timestamp
+  expect estimator.add(exchange(-far, -far, -far, -far)) == :same_epoch
+  expect estimator.add(exchange(far - 1, far, far, far - 1)) == :same_epoch
+  expect estimator.to_local(far - 1) == Interval { low: far - 2, high: far - 1 }
+  expect estimator.add(exchange(0, 0, 0, 0)) == :new_epoch
+}
+
+test "an interval that doesn't fit in an Int isn't returned" {
+  var estimator = Estimator.new(exact)
+  _ = estimator.add(exchange(0, 0, 0, 0))
+  _ = estimator.add(exchange(1, 1, 1, max_timestamp))
+  expect estimator.to_local(2) == Interval { low: 2, high: 2 * max_timestamp }
+  expect estimator.to_local(3) is none
+}
