@@ -15,6 +15,8 @@ import ./fit/region { Region }
 // 1970, this one is in the year 2112.
 pub const max_timestamp = 4_500_000_000_000_000_000
 
+const billion = 1_000_000_000
+
 pub type Tick = Int where 0 <= it <= 100_000_000_000_000_000
 
 type Timestamp = Int where -max_timestamp <= it <= max_timestamp
@@ -28,6 +30,13 @@ pub data Options { local_tick: Tick = 1, remote_tick: Tick = 1 }
 
 // The numbers from low to high, including both.
 pub data Interval { low: Int, high: Int }
+
+// An exact fraction, which says that the local clock advances by `local` while the remote one
+// advances by `remote`. It needn't be in its lowest terms.
+pub data Rate { local: Int, remote: Int }
+
+// The rates from low to high, including both. If high is none, there's no upper limit yet.
+pub data RateRange { low: Rate, high: Rate? }
 
 pub type Outcome = same_epoch | new_epoch
 
@@ -82,12 +91,37 @@ pub fn Estimator.to_local(self, remote: Int) -> Interval? fails OutOfRange {
   interval(try @region.lowest_at(reading), try @region.highest_at(reading + @options.remote_tick))
 }
 
+// What local time minus remote time can be, at the instant when the remote time is exactly this.
+// Returns none for the same reasons as to_local.
+pub fn Estimator.offset_at(self, remote: Int) -> Interval? fails OutOfRange {
+  time = checked(remote)
+  interval(try @region.lowest_at(time) - time, try @region.highest_at(time) - time)
+}
+
+// The rates of the lines that fit, with no rounding. The two clocks needn't count in the same unit.
+pub fn Estimator.rates(self) -> RateRange {
+  RateRange { low: rate_of(@region.slopes.low), high: @region.slopes.high.map(rate_of) }
+}
+
+// How much faster the local clock can be running than the remote one, in parts per billion. Returns
+// none until this epoch's exchanges limit that, to a number that fits in an Int.
+pub fn Estimator.drift_ppb(self) -> Interval? {
+  low = @region.slopes.low
+  high = try @region.slopes.high
+  interval(
+    (i128(low.rise) * billion).floor_div(low.run) - billion,
+    -(i128(-high.rise) * billion).floor_div(high.run) - billion,
+  )
+}
+
 // The number of hull points that are being kept, of 16 bytes each.
 pub fn Estimator.point_count(self) -> Int { @region.point_count() }
 
 fn checked(timestamp: Int) -> Timestamp {
   Timestamp.of(timestamp) else fail OutOfRange { timestamp }
 }
+
+fn rate_of(slope: Slope) -> Rate { Rate { local: slope.rise, remote: slope.run } }
 
 fn interval(low: i128, high: i128) -> Interval? {
   Interval { low: try Int.of(low), high: try Int.of(high) }

@@ -95,3 +95,40 @@ test "an interval that doesn't fit in an Int isn't returned" {
   expect estimator.to_local(2) == Interval { low: 2, high: 2 * max_timestamp }
   expect estimator.to_local(3) is none
 }
+
+test "the offset is what to add to a remote time" {
+  expect Estimator.new().offset_at(0) is none
+  expect settled().offset_at(50) == Interval { low: 995, high: 1005 }
+  expect settled().offset_at(200) == Interval { low: 985, high: 1015 }
+  expect settled().offset_at(Int.min_value()) fails OutOfRange { .. }
+}
+
+test "a reading covers a whole tick, and an offset is for one instant" {
+  estimator = settled(Options { local_tick: 0, remote_tick: 10 })
+  expect estimator.offset_at(50) == Interval { low: 985, high: 1005 }
+  expect estimator.to_local(50) == Interval { low: 1035, high: 1065 }
+}
+
+test "the rates are exact, and the drift is rounded outward" {
+  var estimator = Estimator.new(exact)
+  _ = estimator.add(trip(0, 1000))
+  expect estimator.rates() == RateRange { low: Rate { local: 0, remote: 1 }, high: none }
+  expect estimator.drift_ppb() is none
+
+  _ = estimator.add(trip(300, 1030))
+  expect estimator.rates().low == Rate { local: 320, remote: 300 }
+  expect estimator.rates().high == Rate { local: 340, remote: 300 }
+  expect estimator.drift_ppb() == Interval { low: 66_666_666, high: 133_333_334 }
+}
+
+test "the clocks may count in different units" {
+  var estimator = Estimator.new()
+
+  // The remote clock counts at 32,768 Hz, and the local one in microseconds.
+  for second in 0..10 {
+    local = second * 1_000_000
+    _ = estimator.add(exchange(local - 200, second * 32_768, second * 32_768, local + 200))
+  }
+
+  expect estimator.to_local(16_384) == Interval { low: 499_769, high: 500_232 }
+}
