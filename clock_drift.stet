@@ -15,18 +15,27 @@ import ./fit/region { Region }
 // 1970, this one is in the year 2112.
 pub const max_timestamp = 4_500_000_000_000_000_000
 
+const million = 1_000_000
 const billion = 1_000_000_000
 
 pub type Tick = Int where 0 <= it <= 100_000_000_000_000_000
+pub type PartsPerMillion = Int where 0 <= it <= million
 
 type Timestamp = Int where -max_timestamp <= it <= max_timestamp
 
 // The four timestamps of a round trip, which NTP calls t1 to t4.
 pub data Exchange { local_sent: Int, remote_received: Int, remote_sent: Int, local_received: Int }
 
-// A reading of t means that the clock's true time is from t to t + tick. A tick of 0 says that its
-// readings are exact.
-pub data Options { local_tick: Tick = 1, remote_tick: Tick = 1 }
+pub data Options {
+  // A reading of t means that the clock's true time is from t to t + tick. A tick of 0 says that
+  // its readings are exact.
+  local_tick: Tick = 1,
+  remote_tick: Tick = 1,
+
+  // The most that the local clock can gain or lose against the remote one, if they count in the
+  // same unit. With a limit, one exchange is enough to convert times and to notice a jump.
+  max_drift_ppm: PartsPerMillion? = none,
+}
 
 // The numbers from low to high, including both.
 pub data Interval { low: Int, high: Int }
@@ -58,7 +67,7 @@ pub type Estimator {
 }
 
 pub fn Estimator.new(options: Options = Options {}) -> Estimator {
-  Estimator { options, region: empty_region(), epoch: 0 }
+  Estimator { options, region: Region.new(options.slopes()), epoch: 0 }
 }
 
 // Takes in a round trip, and says whether it showed that a clock has jumped. Exchanges of one epoch
@@ -79,7 +88,8 @@ pub fn Estimator.add(edit self, exchange: Exchange) -> Outcome fails OutOfRange 
 
   // The jump may have come between the two messages, so the request is only kept if it's what
   // showed the jump.
-  @region = first_region(if ran_forward and not request_fits { request } else { none }, reply)
+  kept_request = if ran_forward and not request_fits { some(request) } else { none }
+  @region = first_region(@options.slopes(), kept_request, reply)
   @epoch += 1
   :new_epoch
 }
@@ -127,13 +137,18 @@ fn interval(low: i128, high: i128) -> Interval? {
   Interval { low: try Int.of(low), high: try Int.of(high) }
 }
 
-fn empty_region() -> Region {
-  Region.new(SlopeRange { low: Slope { rise: 0, run: 1 }, high: none })
+// The slopes that are possible before any exchange. No clock runs backward.
+fn Options.slopes(self) -> SlopeRange {
+  ppm = @max_drift_ppm else return SlopeRange { low: Slope { rise: 0, run: 1 }, high: none }
+  SlopeRange {
+    low: Slope { rise: million - ppm, run: million },
+    high: Slope { rise: million + ppm, run: million },
+  }
 }
 
 // The region that an epoch begins with. It leaves out a request that contradicts the reply.
-fn first_region(request: Point?, reply: Point) -> Region {
-  var region = empty_region()
+fn first_region(slopes: SlopeRange, request: Point?, reply: Point) -> Region {
+  var region = Region.new(slopes)
   _ = region.add_ceiling(reply)  // A single point always leaves some lines.
 
   var with_request = copy region

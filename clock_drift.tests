@@ -132,3 +132,18 @@ test "the clocks may count in different units" {
 
   expect estimator.to_local(16_384) == Interval { low: 499_769, high: 500_232 }
 }
+
+test "with a limit on drift, one exchange is enough" {
+  var estimator = Estimator.new(Options { ..exact, max_drift_ppm: 100 })
+  _ = estimator.add(trip(0, 1000))
+  expect estimator.to_local(1_000_000) == Interval { low: 1_000_895, high: 1_001_105 }
+  expect estimator.drift_ppb() == Interval { low: -100_000, high: 100_000 }
+  expect estimator.add(trip(1_000_000, 1111)) == :new_epoch
+  expect estimator.offset_at(2_000_000) == Interval { low: 1006, high: 1216 }
+}
+
+test "an exchange that's held for longer than it took can't fit with a limit on drift" {
+  var estimator = Estimator.new(Options { ..exact, max_drift_ppm: 100 })
+  expect estimator.add(exchange(0, 0, 500, 100)) == :new_epoch
+  expect estimator.point_count() == 1
+}
