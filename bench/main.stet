@@ -1,0 +1,50 @@
+// Times the package on a typical link, and on the worst ones for the size of its hulls.
+import clock_drift { Estimator, Exchange }
+import random
+
+const count = 1_000_000
+const second = 1_000_000_000
+
+fn exchange(round: Int, delay_out: Int, delay_back: Int) -> Exchange {
+  remote = round * second
+  Exchange {
+    local_sent: remote - delay_out,
+    remote_received: remote,
+    remote_sent: remote,
+    local_received: remote + delay_back,
+  }
+}
+
+// Delays that fall and then rise along a parabola put every message on a hull.
+fn curved(round: Int) -> Exchange {
+  delay = 1000 * second + (round - count / 2).pow(2)
+  exchange(round, delay, delay)
+}
+
+fn time(name: Str, exchanges: [Exchange]) {
+  var estimator = Estimator.new(), most_points = 0, converted = 0
+  start = Clock.monotonic()
+  for each in exchanges {
+    _ = estimator.add(each)
+    most_points = max(most_points, estimator.point_count())
+  }
+
+  added = Clock.monotonic()
+  for each in exchanges {
+    if estimator.to_local(each.remote_sent) is not none { converted += 1 }
+  }
+
+  Console.print("{name}: added {exchanges.size} in {added - start}, keeping up to {most_points}")
+  Console.print("{name}: converted {converted} in {Clock.monotonic() - added}")
+}
+
+fn main() {
+  var rng = random.new(1)
+  jitter = second / 50
+  time("random", List.filled_by(count, i => exchange(i, rng.below(jitter), rng.below(jitter))))
+  time("curved", List.filled_by(count, curved))
+
+  var shuffled = List.filled_by(count / 20, i => curved(i * 20))
+  rng.shuffle(edit shuffled)
+  time("curved and shuffled", shuffled)
+}
