@@ -8,6 +8,8 @@
 
 pub module
 
+must only panic explicitly
+
 import ./fit/geometry { Coordinate, Point, Slope, SlopeRange }
 import ./fit/region { Region }
 
@@ -73,6 +75,10 @@ pub fn Estimator.new(options: Options = Options {}) -> Estimator {
 // Takes in a round trip, and says whether it showed that a clock has jumped. Exchanges of one epoch
 // may come in any order.
 pub fn Estimator.add(edit self, exchange: Exchange) -> Outcome fails OutOfRange {
+  claim terminates
+  claim succeeds == exchange.is_in_range()
+  claim if fails { identical(self, old self) }
+
   local_sent = checked(exchange.local_sent)
   remote_received = checked(exchange.remote_received)
   remote_sent = checked(exchange.remote_sent)
@@ -153,4 +159,15 @@ fn first_region(slopes: SlopeRange, request: Point?, reply: Point) -> Region {
 
   var with_request = copy region
   if request is some(floor) and with_request.add_floor(floor) { with_request } else { region }
+}
+
+// The claims above are written in terms of these definitions, which are never compiled.
+
+pub spec fn is_in_range(timestamp: Int) -> Bool { -max_timestamp <= timestamp <= max_timestamp }
+
+pub spec fn Exchange.is_in_range(self) -> Bool {
+  is_in_range(@local_sent)
+    and is_in_range(@remote_received)
+    and is_in_range(@remote_sent)
+    and is_in_range(@local_received)
 }

@@ -5,6 +5,7 @@ import ./geometry { Coordinate, Point, Slope, SlopeRange, slope_between }
 // The points run from left to right, and each edge is steeper than the one before. New points
 // usually arrive at one end and old ones leave by the other, so they're in a Deque.
 pub type Hull { pub readonly points: Deque<Point> }
+  claim every i in 1..@points.size { @points[i - 1].x < @points[i].x }
 
 pub fn Hull.new() -> Hull { Hull { points: Deque() } }
 
@@ -53,9 +54,17 @@ pub fn Hull.highest_at(self, x: Coordinate, slopes: SlopeRange) -> i128? {
 }
 
 // The slope from a point to the next one.
-fn Hull.edge(self, from: Int) -> Slope { slope_between(@points[from], @points[from + 1]) }
+fn Hull.edge(self, from: Int) -> Slope {
+  require 0 <= from < @points.size - 1
+
+  slope_between(@points[from], @points[from + 1])
+}
 
 fn Hull.count_left_of(self, x: Coordinate) -> Int {
+  claim 0 <= result <= @points.size
+  claim result == 0 or @points[result - 1].x < x
+  claim result == @points.size or x <= @points[result].x
+
   var low = 0, high = @points.size
   while low < high {
     middle = (low + high) / 2
