@@ -27,6 +27,8 @@ pub fn Slope.is_less_than(self, other: Slope) -> Bool {
 
 // The height at x of the line that has this slope and goes through a point, rounded up.
 pub fn Slope.height_at(self, through: Point, x: Coordinate) -> i128 {
+  claim (result - 1 - through.y) * @run < @rise * (x - through.x) <= (result - through.y) * @run
+
   through.y - (i128(@rise) * (through.x - x)).floor_div(@run)
 }
 
@@ -36,6 +38,11 @@ pub data SlopeRange { low: Slope, high: Slope? }
 // Keeps the slopes at which a line can pass on or under the ceiling, and on or over the floor.
 // Returns none if that leaves no slope.
 pub fn SlopeRange.narrowed(self, ceiling: Point, floor: Point) -> SlopeRange? {
+  claim every line: Line {
+    (result is some(range) and range.allows(line))
+      == (@allows(line) and line.can_pass_between(ceiling, floor))
+  }
+
   if floor.x < ceiling.x {
     @at_most(slope_between(floor, ceiling))
   } else if ceiling.x < floor.x {
@@ -48,13 +55,44 @@ pub fn SlopeRange.narrowed(self, ceiling: Point, floor: Point) -> SlopeRange? {
 }
 
 fn SlopeRange.at_most(self, limit: Slope) -> SlopeRange? {
+  claim every line: Line {
+    (result is some(range) and range.allows(line)) == (@allows(line) and line.is_at_most(limit))
+  }
+
   if limit.is_less_than(@low) { return none }
   if @high is some(high) and not limit.is_less_than(high) { return self }
   SlopeRange { low: @low, high: limit }
 }
 
 fn SlopeRange.at_least(self, limit: Slope) -> SlopeRange? {
+  claim every line: Line {
+    (result is some(range) and range.allows(line)) == (@allows(line) and line.is_at_least(limit))
+  }
+
   if @high is some(high) and high.is_less_than(limit) { return none }
   if not @low.is_less_than(limit) { return self }
   SlopeRange { low: limit, high: @high }
+}
+
+// The claims are written in terms of these definitions, which are never compiled.
+
+// The line y = (rise * x + base) / run. Its numbers can be any size.
+pub spec data Line { rise: Int, run: Int, base: Int }
+
+pub spec fn Line.mirrored(self) -> Line { Line { rise: @rise, run: @run, base: -@base } }
+
+// "Under" and "over" both include touching.
+pub spec fn Line.is_under(self, x: Int, y: Int) -> Bool { @rise * x + @base <= y * @run }
+pub spec fn Line.is_over(self, x: Int, y: Int) -> Bool { @rise * x + @base >= y * @run }
+
+pub spec fn Line.is_at_least(self, slope: Slope) -> Bool { slope.rise * @run <= @rise * slope.run }
+pub spec fn Line.is_at_most(self, slope: Slope) -> Bool { @rise * slope.run <= slope.rise * @run }
+
+// Whether some line with the same slope is under the ceiling and over the floor.
+pub spec fn Line.can_pass_between(self, ceiling: Point, floor: Point) -> Bool {
+  @rise * (ceiling.x - floor.x) <= (ceiling.y - floor.y) * @run
+}
+
+pub spec fn SlopeRange.allows(self, line: Line) -> Bool {
+  line.run > 0 and line.is_at_least(@low) and if @high is some(high) { line.is_at_most(high) }
 }

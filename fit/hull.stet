@@ -1,6 +1,7 @@
 // The lower convex hull of some ceilings, which are points that a line has to pass on or under.
 
-import ./geometry { Coordinate, Point, Slope, SlopeRange, slope_between }
+import ./geometry { Coordinate, Line, Point, Slope, SlopeRange, slope_between }
+import ./lemmas { stays_under, under_edge }
 
 // The points run from left to right, and each edge is steeper than the one before. New points
 // usually arrive at one end and old ones leave by the other, so they're in a Deque.
@@ -11,6 +12,12 @@ pub fn Hull.new() -> Hull { Hull { points: Deque() } }
 
 // Adds a ceiling, and drops those that lie on or over the new hull.
 pub fn Hull.insert(edit self, point: Point) {
+  claim every line: Line {
+    if line.run > 0 {
+      @clears(line) == ((old self).clears(line) and line.is_under(point.x, point.y))
+    }
+  }
+
   var at = @count_left_of(point.x)
   if at < @points.size and @points[at].x == point.x {
     if @points[at].y <= point.y { return }
@@ -25,7 +32,22 @@ pub fn Hull.insert(edit self, point: Point) {
 
 // Removes a point if it has two neighbors, and is on or over the edge that would join them.
 fn Hull.remove_if_covered(edit self, at: Int) -> Bool {
+  claim @points.size == old @points.size - if result { 1 } else { 0 }
+  claim every line: Line {
+    if line.run > 0 { @clears(line) == (old self).clears(line) }
+  }
+
   if at < 1 or at >= @points.size - 1 or @edge(at - 1).is_less_than(@edge(at)) { return false }
+  prove every line: Line {
+    if line.run > 0
+        and line.is_under(@points[at - 1].x, @points[at - 1].y)
+        and line.is_under(@points[at + 1].x, @points[at + 1].y) {
+      line.is_under(@points[at].x, @points[at].y)
+    }
+  } by {
+    under_edge(line, @points[at - 1], @points[at + 1], @points[at].x, @points[at].y)
+  }
+
   @points.remove(at)
   true
 }
@@ -33,6 +55,11 @@ fn Hull.remove_if_covered(edit self, at: Int) -> Bool {
 // Drops the points at either end that only limit lines whose slopes are out of range. Returns
 // whether there were any.
 pub fn Hull.trim(edit self, slopes: SlopeRange) -> ignorable Bool {
+  claim result == (@points.size < old @points.size) and @points.size <= old @points.size
+  claim every line: Line {
+    if slopes.allows(line) { @clears(line) == (old self).clears(line) }
+  }
+
   size_before = @points.size
   while @points.size >= 2 and not slopes.low.is_less_than(@edge(0)) { @points.pop_front() }
   if slopes.high is some(high) {
@@ -47,6 +74,21 @@ pub fn Hull.trim(edit self, slopes: SlopeRange) -> ignorable Bool {
 // The greatest height at x, rounded up, of a line that's under the hull and has a slope in range.
 // Returns none if there's no limit. The answer is only tight if the hull is trimmed to that range.
 pub fn Hull.highest_at(self, x: Coordinate, slopes: SlopeRange) -> i128? {
+  claim every line: Line {
+    if slopes.allows(line) and @clears(line) and result is some(y) { line.is_under(x, y) }
+  } by {
+    if result is some(y) {
+      next = @count_left_of(x)
+      if next == @points.size {
+        if slopes.high is some(high) { stays_under(line, @points[next - 1], high, x, y) }
+      } else if next == 0 {
+        stays_under(line, @points[0], slopes.low, x, y)
+      } else {
+        under_edge(line, @points[next - 1], @points[next], x, y)
+      }
+    }
+  }
+
   at = @count_left_of(x)
   if at == @points.size { return (try slopes.high).height_at(try @points.last(), x) }
   slope = if at == 0 { slopes.low } else { @edge(at - 1) }
@@ -72,4 +114,9 @@ fn Hull.count_left_of(self, x: Coordinate) -> Int {
   }
 
   low
+}
+
+// Whether a line passes on or under every point.
+pub spec fn Hull.clears(self, line: Line) -> Bool {
+  every point in @points { line.is_under(point.x, point.y) }
 }
