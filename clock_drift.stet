@@ -10,7 +10,7 @@ pub module
 
 must only panic explicitly
 
-import ./fit/geometry { Coordinate, Point, Slope, SlopeRange }
+import ./fit/geometry { Point, Slope, SlopeRange }
 import ./fit/region { Region }
 
 // The limits on timestamps and ticks keep every comparison exact in 128 bits. In nanoseconds since
@@ -61,7 +61,7 @@ OutOfRange is Shown {
 }
 
 pub type Estimator {
-  options: Options,
+  pub readonly options: Options,
   region: Region,
 
   // The number of jumps that have been noticed.
@@ -69,6 +69,9 @@ pub type Estimator {
 }
 
 pub fn Estimator.new(options: Options = Options {}) -> Estimator {
+  claim result.epoch == 0 and result.options == options
+  claim every line: Line { result.considers(line) == options.permits(line) }
+
   Estimator { options, region: Region.new(options.slopes()), epoch: 0 }
 }
 
@@ -78,6 +81,28 @@ pub fn Estimator.add(edit self, exchange: Exchange) -> Outcome fails OutOfRange 
   claim terminates
   claim succeeds == exchange.is_in_range()
   claim if fails { identical(self, old self) }
+  claim @options == old @options
+  claim if succeeds {
+    @epoch == old @epoch + if result == :new_epoch { 1 } else { 0 }
+  }
+
+  // Within an epoch, the lines that are ruled out are just those that the exchange contradicts.
+  claim if succeeds {
+    every line: Line {
+      (result == :same_epoch and @considers(line))
+        == ((old self).considers(line) and exchange.fits(line, @options))
+    }
+  }
+
+  // A new epoch's lines are limited by nothing but this exchange, or its reply.
+  claim if succeeds and result == :new_epoch {
+    (every line: Line {
+      @considers(line) == (@options.permits(line) and exchange.fits(line, @options))
+    })
+      or every line: Line {
+        @considers(line) == (@options.permits(line) and exchange.reply_fits(line, @options))
+      }
+  }
 
   local_sent = checked(exchange.local_sent)
   remote_received = checked(exchange.remote_received)
@@ -103,6 +128,15 @@ pub fn Estimator.add(edit self, exchange: Exchange) -> Outcome fails OutOfRange 
 // The local times at which the remote clock can have shown this reading. Returns none until this
 // epoch's exchanges limit them on both sides, to times that fit in an Int.
 pub fn Estimator.to_local(self, remote: Int) -> Interval? fails OutOfRange {
+  claim succeeds == is_in_range(remote)
+  claim if succeeds and result is some(local) {
+    every line: Line {
+      if @considers(line) {
+        line.is_over(remote, local.low) and line.is_under(remote + @options.remote_tick, local.high)
+      }
+    }
+  }
+
   reading = checked(remote)
   interval(try @region.lowest_at(reading), try @region.highest_at(reading + @options.remote_tick))
 }
@@ -110,24 +144,45 @@ pub fn Estimator.to_local(self, remote: Int) -> Interval? fails OutOfRange {
 // What local time minus remote time can be, at the instant when the remote time is exactly this.
 // Returns none for the same reasons as to_local.
 pub fn Estimator.offset_at(self, remote: Int) -> Interval? fails OutOfRange {
+  claim succeeds == is_in_range(remote)
+  claim if succeeds and result is some(offset) {
+    every line: Line {
+      if @considers(line) {
+        line.is_over(remote, remote + offset.low) and line.is_under(remote, remote + offset.high)
+      }
+    }
+  }
+
   time = checked(remote)
   interval(try @region.lowest_at(time) - time, try @region.highest_at(time) - time)
 }
 
 // The rates of the lines that fit, with no rounding. The two clocks needn't count in the same unit.
 pub fn Estimator.rates(self) -> RateRange {
+  claim every line: Line {
+    if @considers(line) {
+      result.low.local * line.run <= line.rise * result.low.remote
+        and if result.high is some(high) { line.rise * high.remote <= high.local * line.run }
+    }
+  }
+
   RateRange { low: rate_of(@region.slopes.low), high: @region.slopes.high.map(rate_of) }
 }
 
 // How much faster the local clock can be running than the remote one, in parts per billion. Returns
 // none until this epoch's exchanges limit that, to a number that fits in an Int.
 pub fn Estimator.drift_ppb(self) -> Interval? {
+  claim if result is some(drift) {
+    every line: Line {
+      if @considers(line) {
+        drift.low * line.run <= (line.rise - line.run) * 1_000_000_000 <= drift.high * line.run
+      }
+    }
+  }
+
   low = @region.slopes.low
   high = try @region.slopes.high
-  interval(
-    (i128(low.rise) * billion).floor_div(low.run) - billion,
-    -(i128(-high.rise) * billion).floor_div(high.run) - billion,
-  )
+  interval(low.times_rounded_down(billion) - billion, high.times_rounded_up(billion) - billion)
 }
 
 // The number of hull points that are being kept, of 16 bytes each.
@@ -154,14 +209,27 @@ fn Options.slopes(self) -> SlopeRange {
 
 // The region that an epoch begins with. It leaves out a request that contradicts the reply.
 fn first_region(slopes: SlopeRange, request: Point?, reply: Point) -> Region {
+  claim (every line: Line {
+    result.has(line) == (slopes.allows(line) and line.is_under(reply.x, reply.y))
+  })
+    or request is some(floor) and every line: Line {
+      result.has(line)
+        == (slopes.allows(line)
+          and line.is_under(reply.x, reply.y)
+          and line.is_over(floor.x, floor.y))
+    }
+
   var region = Region.new(slopes)
-  _ = region.add_ceiling(reply)  // A single point always leaves some lines.
+  if not region.add_ceiling(reply) { never }
 
   var with_request = copy region
   if request is some(floor) and with_request.add_floor(floor) { with_request } else { region }
 }
 
 // The claims above are written in terms of these definitions, which are never compiled.
+
+// A way in which two steady clocks can be related: local = (rise * remote + base) / run.
+pub type Line = geometry.Line
 
 pub spec fn is_in_range(timestamp: Int) -> Bool { -max_timestamp <= timestamp <= max_timestamp }
 
@@ -170,4 +238,28 @@ pub spec fn Exchange.is_in_range(self) -> Bool {
     and is_in_range(@remote_received)
     and is_in_range(@remote_sent)
     and is_in_range(@local_received)
+}
+
+// Whether a line is among those that the answers have to cover.
+pub spec fn Estimator.considers(self, line: Line) -> Bool { @region.has(line) }
+
+// Whether two steady clocks with these options can be related by a line.
+pub spec fn Options.permits(self, line: Line) -> Bool {
+  line.run > 0
+    and line.rise >= 0
+    and if @max_drift_ppm is some(ppm) {
+      -ppm * line.run <= (line.rise - line.run) * 1_000_000 <= ppm * line.run
+    }
+}
+
+// Whether the exchange can have happened, with no negative delay, if the line relates the clocks.
+pub spec fn Exchange.fits(self, line: Line, options: Options) -> Bool {
+  @local_sent <= @local_received
+    and @remote_received <= @remote_sent
+    and line.is_over(@remote_received + options.remote_tick, @local_sent)
+    and @reply_fits(line, options)
+}
+
+pub spec fn Exchange.reply_fits(self, line: Line, options: Options) -> Bool {
+  line.is_under(@remote_sent, @local_received + options.local_tick)
 }

@@ -32,6 +32,22 @@ pub fn Slope.height_at(self, through: Point, x: Coordinate) -> i128 {
   through.y - (i128(@rise) * (through.x - x)).floor_div(@run)
 }
 
+pub fn Slope.times_rounded_down(self, scale: Size) -> i128 {
+  claim every line: Line {
+    if line.run > 0 and line.is_at_least(self) { result * line.run <= line.rise * scale }
+  }
+
+  (i128(@rise) * scale).floor_div(@run)
+}
+
+pub fn Slope.times_rounded_up(self, scale: Size) -> i128 {
+  claim every line: Line {
+    if line.run > 0 and line.is_at_most(self) { line.rise * scale <= result * line.run }
+  }
+
+  -(i128(-@rise) * scale).floor_div(@run)
+}
+
 // The slopes from low to high, including both. If high is none, there's no upper limit.
 pub data SlopeRange { low: Slope, high: Slope? }
 
@@ -79,17 +95,22 @@ fn SlopeRange.at_least(self, limit: Slope) -> SlopeRange? {
 // The line y = (rise * x + base) / run. Its numbers can be any size.
 pub spec data Line { rise: Int, run: Int, base: Int }
 
-pub spec fn Line.mirrored(self) -> Line { Line { rise: @rise, run: @run, base: -@base } }
+internal spec fn Line.mirrored(self) -> Line { Line { rise: @rise, run: @run, base: -@base } }
 
 // "Under" and "over" both include touching.
 pub spec fn Line.is_under(self, x: Int, y: Int) -> Bool { @rise * x + @base <= y * @run }
 pub spec fn Line.is_over(self, x: Int, y: Int) -> Bool { @rise * x + @base >= y * @run }
 
-pub spec fn Line.is_at_least(self, slope: Slope) -> Bool { slope.rise * @run <= @rise * slope.run }
-pub spec fn Line.is_at_most(self, slope: Slope) -> Bool { @rise * slope.run <= slope.rise * @run }
+internal spec fn Line.is_at_least(self, slope: Slope) -> Bool {
+  slope.rise * @run <= @rise * slope.run
+}
+
+internal spec fn Line.is_at_most(self, slope: Slope) -> Bool {
+  @rise * slope.run <= slope.rise * @run
+}
 
 // Whether some line with the same slope is under the ceiling and over the floor.
-pub spec fn Line.can_pass_between(self, ceiling: Point, floor: Point) -> Bool {
+internal spec fn Line.can_pass_between(self, ceiling: Point, floor: Point) -> Bool {
   @rise * (ceiling.x - floor.x) <= (ceiling.y - floor.y) * @run
 }
 

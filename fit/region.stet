@@ -9,12 +9,14 @@ pub type Region { pub readonly slopes: SlopeRange, ceilings: Hull, mirrored_floo
 
 pub fn Region.new(slopes: SlopeRange) -> Region {
   claim every line: Line { result.has(line) == slopes.allows(line) }
+  claim result.point_count() == 0
 
   Region { slopes, ceilings: Hull.new(), mirrored_floors: Hull.new() }
 }
 
 // Returns false if no line is left. The region is then half updated, and has to be replaced.
 pub fn Region.add_ceiling(edit self, point: Point) -> Bool {
+  claim if (old self).point_count() == 0 { result }
   claim every line: Line {
     (result and @has(line)) == ((old self).has(line) and line.is_under(point.x, point.y))
   }
@@ -32,6 +34,7 @@ pub fn Region.add_floor(edit self, point: Point) -> Bool {
 }
 
 fn add_point(edit own: Hull, edit opposite: Hull, edit slopes: SlopeRange, point: Point) -> Bool {
+  claim if old opposite.points.size == 0 { result }
   claim every line: Line {
     (result and is_between(line, own, opposite, slopes))
       == (is_between(line, old own, old opposite, old slopes) and line.is_under(point.x, point.y))
