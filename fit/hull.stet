@@ -1,12 +1,14 @@
 // The lower convex hull of some ceilings, which are points that a line has to pass on or under.
 
 import ./geometry { Coordinate, Line, Point, Slope, SlopeRange, slope_between }
-import ./lemmas { stays_under, under_edge }
+import ./lemmas {
+  convex_without, four_points, is_convex, is_corner, lowered, stays_under, under_edge,
+}
 
 // The points run from left to right, and each edge is steeper than the one before. New points
 // usually arrive at one end and old ones leave by the other, so they're in a Deque.
 pub type Hull { pub readonly points: Deque<Point> }
-  claim every i in 1..@points.size { @points[i - 1].x < @points[i].x }
+  claim is_convex(@points.items())
 
 pub fn Hull.new() -> Hull { Hull { points: Deque() } }
 
@@ -21,35 +23,71 @@ pub fn Hull.insert(edit self, point: Point) {
   var at = @count_left_of(point.x)
   if at < @points.size and @points[at].x == point.x {
     if @points[at].y <= point.y { return }
+    proof if 0 < at < @points.size - 1 {
+      lowered(@points[at - 1], @points[at], point, @points[at + 1])
+    }
+
+    proof convex_without(@points.items(), at)
+    @points.remove(at)
+  } else if 0 < at < @points.size and not turns_up(@points[at - 1], point, @points[at]) {
+    return
+  }
+
+  while at + 1 < @points.size and not turns_up(point, @points[at], @points[at + 1]) {
+    invariant is_convex(@points.items()) and has_room(@points.items(), at, point)
+    invariant every line: Line {
+      if line.run > 0 and line.is_under(point.x, point.y) {
+        @clears(line) == (old self).clears(line)
+      }
+    }
+
+    proof convex_without(@points.items(), at)
+    proof if at > 0 {
+      four_points(@points[at - 1], point, @points[at], @points[at + 1])
+    }
+
+    @points.remove(at)
+  }
+
+  while at >= 2 and not turns_up(@points[at - 2], @points[at - 1], point) {
+    invariant is_convex(@points.items()) and has_room(@points.items(), at, point)
+    invariant at + 1 >= @points.size or is_corner(point, @points[at], @points[at + 1])
+    invariant every line: Line {
+      if line.run > 0 and line.is_under(point.x, point.y) {
+        @clears(line) == (old self).clears(line)
+      }
+    }
+
+    proof convex_without(@points.items(), at - 1)
+    proof if at < @points.size {
+      four_points(@points[at - 2], @points[at - 1], point, @points[at])
+    }
+
+    at -= 1
     @points.remove(at)
   }
 
   @points.insert(at, point)
-  if @remove_if_covered(at) { return }
-  while @remove_if_covered(at + 1) {}
-  while @remove_if_covered(at - 1) { at -= 1 }
 }
 
-// Removes a point if it has two neighbors, and is on or over the edge that would join them.
-fn Hull.remove_if_covered(edit self, at: Int) -> Bool {
-  claim @points.size == old @points.size - if result { 1 } else { 0 }
-  claim every line: Line {
-    if line.run > 0 { @clears(line) == (old self).clears(line) }
-  }
+// Whether the path through three points, from left to right, gets steeper at the middle one.
+fn turns_up(left: Point, middle: Point, right: Point) -> Bool {
+  require left.x < middle.x < right.x
+  claim result == is_corner(left, middle, right)
 
-  if at < 1 or at >= @points.size - 1 or @edge(at - 1).is_less_than(@edge(at)) { return false }
-  prove every line: Line {
-    if line.run > 0
-        and line.is_under(@points[at - 1].x, @points[at - 1].y)
-        and line.is_under(@points[at + 1].x, @points[at + 1].y) {
-      line.is_under(@points[at].x, @points[at].y)
+  // If it doesn't, the middle point limits no line that the other two allow.
+  claim every line: Line {
+    if not result
+        and line.run > 0
+        and line.is_under(left.x, left.y)
+        and line.is_under(right.x, right.y) {
+      line.is_under(middle.x, middle.y)
     }
   } by {
-    under_edge(line, @points[at - 1], @points[at + 1], @points[at].x, @points[at].y)
+    under_edge(line, left, right, middle.x, middle.y)
   }
 
-  @points.remove(at)
-  true
+  slope_between(left, middle).is_less_than(slope_between(middle, right))
 }
 
 // Drops the points at either end that only limit lines whose slopes are out of range. Returns
@@ -119,4 +157,12 @@ fn Hull.count_left_of(self, x: Coordinate) -> Int {
 // Whether a line passes on or under every point.
 pub spec fn Hull.clears(self, line: Line) -> Bool {
   every point in @points { line.is_under(point.x, point.y) }
+}
+
+// Whether a point belongs just before points[at], and would be a corner there.
+spec fn has_room(points: [Point], at: Int, point: Point) -> Bool {
+  0 <= at <= points.size
+    and (at == 0 or points[at - 1].x < point.x)
+    and (at == points.size or point.x < points[at].x)
+    and (at == 0 or at == points.size or is_corner(points[at - 1], point, points[at]))
 }
