@@ -67,6 +67,7 @@ pub type Estimator {
   // The number of jumps that have been noticed.
   pub readonly epoch: Int,
 }
+  claim @region.is_consistent()
 
 pub fn Estimator.new(options: Options = Options {}) -> Estimator {
   claim result.epoch == 0 and result.options == options
@@ -93,6 +94,9 @@ pub fn Estimator.add(edit self, exchange: Exchange) -> Outcome fails OutOfRange 
         == ((old self).considers(line) and exchange.fits(line, @options))
     }
   }
+
+  // Some line is always left. So by the claim above, if none fits, a new epoch begins.
+  claim any line: Line { @considers(line) } by { @region.has_a_line() }
 
   // A new epoch's lines are limited by nothing but this exchange, or its reply.
   claim if succeeds and result == :new_epoch {
@@ -137,6 +141,14 @@ pub fn Estimator.to_local(self, remote: Int) -> Interval? fails OutOfRange {
     }
   }
 
+  // Neither end could be moved in by 1.
+  claim if succeeds and result is some(local) {
+    (any line: Line { @considers(line) and not line.is_over(remote, local.low + 1) })
+      and any line: Line {
+        @considers(line) and not line.is_under(remote + @options.remote_tick, local.high - 1)
+      }
+  }
+
   reading = checked(remote)
   interval(try @region.lowest_at(reading), try @region.highest_at(reading + @options.remote_tick))
 }
@@ -153,12 +165,22 @@ pub fn Estimator.offset_at(self, remote: Int) -> Interval? fails OutOfRange {
     }
   }
 
+  claim if succeeds and result is some(offset) {
+    (any line: Line {
+      @considers(line) and not line.is_over(remote, remote + offset.low + 1)
+    })
+      and any line: Line {
+        @considers(line) and not line.is_under(remote, remote + offset.high - 1)
+      }
+  }
+
   time = checked(remote)
   interval(try @region.lowest_at(time) - time, try @region.highest_at(time) - time)
 }
 
 // The rates of the lines that fit, with no rounding. The two clocks needn't count in the same unit.
 pub fn Estimator.rates(self) -> RateRange {
+  claim result.low.remote > 0 and if result.high is some(high) { high.remote > 0 }
   claim every line: Line {
     if @considers(line) {
       result.low.local * line.run <= line.rise * result.low.remote
@@ -209,6 +231,7 @@ fn Options.slopes(self) -> SlopeRange {
 
 // The region that an epoch begins with. It leaves out a request that contradicts the reply.
 fn first_region(slopes: SlopeRange, request: Point?, reply: Point) -> Region {
+  claim if slopes.is_ordered() { result.is_consistent() }
   claim (every line: Line {
     result.has(line) == (slopes.allows(line) and line.is_under(reply.x, reply.y))
   })

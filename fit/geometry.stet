@@ -54,6 +54,7 @@ pub data SlopeRange { low: Slope, high: Slope? }
 // Keeps the slopes at which a line can pass on or under the ceiling, and on or over the floor.
 // Returns none if that leaves no slope.
 pub fn SlopeRange.narrowed(self, ceiling: Point, floor: Point) -> SlopeRange? {
+  claim if @is_ordered() and result is some(range) { range.is_ordered() }
   claim every line: Line {
     (result is some(range) and range.allows(line))
       == (@allows(line) and line.can_pass_between(ceiling, floor))
@@ -116,4 +117,12 @@ internal spec fn Line.can_pass_between(self, ceiling: Point, floor: Point) -> Bo
 
 pub spec fn SlopeRange.allows(self, line: Line) -> Bool {
   line.run > 0 and line.is_at_least(@low) and if @high is some(high) { line.is_at_most(high) }
+}
+
+pub spec fn SlopeRange.is_ordered(self) -> Bool {
+  if @high is some(high) { @low.rise * high.run <= high.rise * @low.run }
+}
+
+pub spec fn Slope.through(self, point: Point) -> Line {
+  Line { rise: @rise, run: @run, base: point.y * @run - @rise * point.x }
 }

@@ -2,7 +2,8 @@
 
 import ./geometry { Coordinate, Line, Point, Slope, SlopeRange, slope_between }
 import ./lemmas {
-  convex_without, four_points, is_convex, is_corner, lowered, stays_under, under_edge,
+  convex_without, four_points, is_convex, is_corner, is_trimmed, lowered, stays_under, supports,
+  under_edge,
 }
 
 // The points run from left to right, and each edge is steeper than the one before. New points
@@ -93,15 +94,53 @@ fn turns_up(left: Point, middle: Point, right: Point) -> Bool {
 // Drops the points at either end that only limit lines whose slopes are out of range. Returns
 // whether there were any.
 pub fn Hull.trim(edit self, slopes: SlopeRange) -> ignorable Bool {
+  claim is_trimmed(@points.items(), slopes) and (result or @points.items() == old @points.items())
   claim result == (@points.size < old @points.size) and @points.size <= old @points.size
   claim every line: Line {
     if slopes.allows(line) { @clears(line) == (old self).clears(line) }
   }
 
   size_before = @points.size
-  while @points.size >= 2 and not slopes.low.is_less_than(@edge(0)) { @points.pop_front() }
+  while @points.size >= 2 and not slopes.low.is_less_than(@edge(0)) {
+    invariant is_convex(@points.items())
+    invariant @points.size <= size_before
+      and (@points.size < size_before or @points.items() == old @points.items())
+    invariant every line: Line {
+      if slopes.allows(line) { @clears(line) == (old self).clears(line) }
+    }
+
+    prove every line: Line {
+      if slopes.allows(line) and line.is_under(@points[1].x, @points[1].y) {
+        line.is_under(@points[0].x, @points[0].y)
+      }
+    } by {
+      stays_under(line, @points[1], slopes.low, @points[0].x, @points[0].y)
+    }
+
+    @points.pop_front()
+  }
+
   if slopes.high is some(high) {
     while @points.size >= 2 and not @edge(@points.size - 2).is_less_than(high) {
+      invariant is_convex(@points.items())
+      invariant @points.size <= size_before
+        and (@points.size < size_before or @points.items() == old @points.items())
+      invariant every line: Line {
+        if slopes.allows(line) { @clears(line) == (old self).clears(line) }
+      }
+
+      invariant @points.size < 2 or slopes.low.is_less_than(@edge(0))
+
+      spec last = @points[@points.size - 1]
+      spec before = @points[@points.size - 2]
+      prove every line: Line {
+        if slopes.allows(line) and line.is_under(before.x, before.y) {
+          line.is_under(last.x, last.y)
+        }
+      } by {
+        stays_under(line, before, high, last.x, last.y)
+      }
+
       @points.pop_back()
     }
   }
@@ -127,9 +166,33 @@ pub fn Hull.highest_at(self, x: Coordinate, slopes: SlopeRange) -> i128? {
     }
   }
 
-  at = @count_left_of(x)
-  if at == @points.size { return (try slopes.high).height_at(try @points.last(), x) }
-  slope = if at == 0 { slopes.low } else { @edge(at - 1) }
+  claim if slopes.is_ordered() and is_trimmed(@points.items(), slopes) and result is some(y) {
+    any line: Line {
+      slopes.allows(line) and @is_touched_by(line) and not line.is_under(x, y - 1)
+    }
+  }
+
+  if @points.is_empty() { return none }
+  next = @count_left_of(x)
+  at = min(next, @points.size - 1)
+  slope = if next == 0 {
+    slopes.low
+  } else if next < @points.size {
+    @edge(next - 1)
+  } else {
+    try slopes.high
+  }
+
+  proof if slopes.is_ordered() and is_trimmed(@points.items(), slopes) {
+    supports(@points.items(), slopes, at, slope)
+  }
+
+  spec support = slope.through(@points[at])
+  prove if slopes.is_ordered() and is_trimmed(@points.items(), slopes) {
+    slopes.allows(support) and @is_touched_by(support)
+  }
+
+  prove not support.is_under(x, slope.height_at(@points[at], x) - 1)
   slope.height_at(@points[at], x)
 }
 
@@ -157,6 +220,10 @@ fn Hull.count_left_of(self, x: Coordinate) -> Int {
 // Whether a line passes on or under every point.
 pub spec fn Hull.clears(self, line: Line) -> Bool {
   every point in @points { line.is_under(point.x, point.y) }
+}
+
+pub spec fn Hull.is_touched_by(self, line: Line) -> Bool {
+  @clears(line) and any point in @points { line.is_over(point.x, point.y) }
 }
 
 // Whether a point belongs just before points[at], and would be a corner there.

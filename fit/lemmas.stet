@@ -1,6 +1,6 @@
 // Facts about lines that the proofs in this folder share. None of this is compiled.
 
-import ./geometry { Line, Point, Slope, slope_between }
+import ./geometry { Line, Point, Slope, SlopeRange, max_coordinate, slope_between }
 
 // A line that's under a point stays under a ray that leaves the point in a direction that takes it
 // no closer. (x, y) is on or over that ray.
@@ -72,4 +72,150 @@ pub proof fn lowered(left: Point, middle: Point, lower: Point, right: Point) {
   require left.x < middle.x < right.x, lower.x == middle.x, lower.y < middle.y
   require is_corner(left, middle, right)
   claim is_corner(left, lower, right)
+}
+
+pub spec fn is_under_all(line: Line, points: [Point]) -> Bool {
+  every point in points { line.is_under(point.x, point.y) }
+}
+
+pub spec fn edge_of(points: [Point], from: Int) -> Slope {
+  require is_convex(points), 0 <= from < points.size - 1
+
+  slope_between(points[from], points[from + 1])
+}
+
+// Whether the first edge is steeper than the least slope, and the last is flatter than the
+// greatest.
+pub spec fn is_trimmed(points: [Point], slopes: SlopeRange) -> Bool {
+  require is_convex(points)
+
+  if points.size >= 2 {
+    slopes.low.is_less_than(edge_of(points, 0))
+      and if slopes.high is some(high) { edge_of(points, points.size - 2).is_less_than(high) }
+  }
+}
+
+// A line that's under a corner, with a slope between those of its two edges, is under the whole
+// hull.
+pub proof fn rests_on(line: Line, points: [Point], at: Int) {
+  require is_convex(points), 0 <= at < points.size
+  require line.run > 0, line.is_under(points[at].x, points[at].y)
+  require at == 0 or line.is_at_least(edge_of(points, at - 1))
+  require at == points.size - 1 or line.is_at_most(edge_of(points, at))
+  claim is_under_all(line, points)
+
+  under_left(line, points, at)
+  under_right(line, points, at)
+}
+
+proof fn under_left(line: Line, points: [Point], at: Int) {
+  require is_convex(points), 0 <= at < points.size
+  require line.run > 0, line.is_under(points[at].x, points[at].y)
+  require at == 0 or line.is_at_least(edge_of(points, at - 1))
+  claim every i in 0..=at { line.is_under(points[i].x, points[i].y) }
+  decreases at
+
+  if at > 0 {
+    stays_under(line, points[at], edge_of(points, at - 1), points[at - 1].x, points[at - 1].y)
+    if at > 1 {
+      slopes_chain(line, edge_of(points, at - 2), edge_of(points, at - 1))
+    }
+
+    under_left(line, points, at - 1)
+  }
+}
+
+proof fn under_right(line: Line, points: [Point], at: Int) {
+  require is_convex(points), 0 <= at < points.size
+  require line.run > 0, line.is_under(points[at].x, points[at].y)
+  require at == points.size - 1 or line.is_at_most(edge_of(points, at))
+  claim every i in at..points.size { line.is_under(points[i].x, points[i].y) }
+  decreases points.size - at
+
+  if at < points.size - 1 {
+    stays_under(line, points[at], edge_of(points, at), points[at + 1].x, points[at + 1].y)
+    if at < points.size - 2 {
+      slopes_chain(line, edge_of(points, at), edge_of(points, at + 1))
+    }
+
+    under_right(line, points, at + 1)
+  }
+}
+
+proof fn slopes_chain(line: Line, flatter: Slope, steeper: Slope) {
+  require line.run > 0, flatter.is_less_than(steeper)
+  claim if line.is_at_least(steeper) { line.is_at_least(flatter) }
+  claim if line.is_at_most(flatter) { line.is_at_most(steeper) }
+}
+
+// Each edge is at least as steep as those before it.
+proof fn edges_steepen(line: Line, points: [Point], from: Int, to: Int) {
+  require is_convex(points), 0 <= from <= to < points.size - 1, line.run > 0
+  claim if line.is_at_least(edge_of(points, to)) { line.is_at_least(edge_of(points, from)) }
+  claim if line.is_at_most(edge_of(points, from)) { line.is_at_most(edge_of(points, to)) }
+  decreases to - from
+
+  if from < to {
+    slopes_chain(line, edge_of(points, from), edge_of(points, from + 1))
+    edges_steepen(line, points, from + 1, to)
+  }
+}
+
+// A trimmed hull has a line in range that rests on it along its first ray, its last or any edge.
+pub proof fn supports(points: [Point], slopes: SlopeRange, at: Int, slope: Slope) {
+  require is_convex(points), is_trimmed(points, slopes), slopes.is_ordered(), 0 <= at < points.size
+  require (at == 0 and slope == slopes.low)
+    or (at > 0 and slope == edge_of(points, at - 1))
+    or (at == points.size - 1 and slopes.high == some(slope))
+  claim slopes.allows(slope.through(points[at])) and is_under_all(slope.through(points[at]), points)
+
+  line = slope.through(points[at])
+  if at > 0 and slope == edge_of(points, at - 1) {
+    edges_steepen(line, points, 0, at - 1)
+    edges_steepen(line, points, at - 1, points.size - 2)
+    slopes_chain(line, slopes.low, edge_of(points, 0))
+    if slopes.high is some(high) { slopes_chain(line, edge_of(points, points.size - 2), high) }
+  }
+
+  rests_on(line, points, at)
+}
+
+// If every slope in range can pass between a floor and each end of a trimmed hull, a line in range
+// that's under the floor is under the whole hull.
+pub proof fn ends_suffice(line: Line, points: [Point], slopes: SlopeRange, floor: Point) {
+  require is_convex(points), is_trimmed(points, slopes), slopes.is_ordered(), points.size > 0
+  require every other: Line {
+    if slopes.allows(other) {
+      other.can_pass_between(points[0], floor)
+        and other.can_pass_between(points[points.size - 1], floor)
+    }
+  }
+
+  require slopes.allows(line), line.is_under(floor.x, floor.y)
+  claim is_under_all(line, points)
+
+  last = points[points.size - 1]
+  prove every i in 0..points.size { line.is_under(points[i].x, points[i].y) } by {
+    if points[i].x <= floor.x {
+      flattest = slopes.low.through(floor)
+      prove slopes.allows(flattest)
+      prove flattest.can_pass_between(points[0], floor)
+      rests_on(flattest, points, 0)
+      prove flattest.is_under(points[i].x, points[i].y)
+      stays_under(line, floor, slopes.low, points[i].x, points[i].y)
+    } else if slopes.high is some(high) {
+      steepest = high.through(floor)
+      prove slopes.allows(steepest)
+      prove steepest.can_pass_between(last, floor)
+      rests_on(steepest, points, points.size - 1)
+      prove steepest.is_under(points[i].x, points[i].y)
+      stays_under(line, floor, high, points[i].x, points[i].y)
+    } else {
+      // With no upper limit, some slope would be too steep to pass under the last point.
+      prove last.x >= points[i].x
+      too_steep = Line { rise: 4 * max_coordinate, run: 1, base: 0 }
+      prove slopes.allows(too_steep)
+      prove not too_steep.can_pass_between(last, floor)
+    }
+  }
 }

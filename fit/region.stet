@@ -2,12 +2,14 @@
 
 import ./geometry { Coordinate, Line, Point, SlopeRange }
 import ./hull { Hull }
+import ./lemmas { ends_suffice, is_trimmed, supports }
 
 // A floor is a ceiling once it's mirrored, so one kind of hull does for both. Both hulls are kept
 // trimmed to the slopes, and each of those slopes has a line that passes between the hulls.
 pub type Region { pub readonly slopes: SlopeRange, ceilings: Hull, mirrored_floors: Hull }
 
 pub fn Region.new(slopes: SlopeRange) -> Region {
+  claim if slopes.is_ordered() { result.is_consistent() }
   claim every line: Line { result.has(line) == slopes.allows(line) }
   claim result.point_count() == 0
 
@@ -16,6 +18,7 @@ pub fn Region.new(slopes: SlopeRange) -> Region {
 
 // Returns false if no line is left. The region is then half updated, and has to be replaced.
 pub fn Region.add_ceiling(edit self, point: Point) -> Bool {
+  claim if result and (old self).is_consistent() { @is_consistent() }
   claim if (old self).point_count() == 0 { result }
   claim every line: Line {
     (result and @has(line)) == ((old self).has(line) and line.is_under(point.x, point.y))
@@ -26,6 +29,7 @@ pub fn Region.add_ceiling(edit self, point: Point) -> Bool {
 
 // Returns false if no line is left, as add_ceiling does.
 pub fn Region.add_floor(edit self, point: Point) -> Bool {
+  claim if result and (old self).is_consistent() { @is_consistent() }
   claim every line: Line {
     (result and @has(line)) == ((old self).has(line) and line.is_over(point.x, point.y))
   }
@@ -34,6 +38,9 @@ pub fn Region.add_floor(edit self, point: Point) -> Bool {
 }
 
 fn add_point(edit own: Hull, edit opposite: Hull, edit slopes: SlopeRange, point: Point) -> Bool {
+  spec was_consistent = are_consistent(old own, old opposite, old slopes)
+
+  claim if result and was_consistent { are_consistent(own, opposite, slopes) }
   claim if old opposite.points.size == 0 { result }
   claim every line: Line {
     (result and is_between(line, own, opposite, slopes))
@@ -44,6 +51,17 @@ fn add_point(edit own: Hull, edit opposite: Hull, edit slopes: SlopeRange, point
   // point, so do the lines between them. Narrowing can uncover a new end, and then that's tried
   // too.
   while not opposite.points.is_empty() {
+    invariant if was_consistent {
+      slopes.is_ordered() and is_trimmed(opposite.points.items(), slopes)
+    }
+
+    invariant every line: Line {
+      if slopes.allows(line) {
+        (old slopes).allows(line)
+          and opposite.clears(line.mirrored()) == (old opposite).clears(line.mirrored())
+      }
+    }
+
     invariant every line: Line {
       if line.is_under(point.x, point.y) {
         (slopes.allows(line) and opposite.clears(line.mirrored()))
@@ -58,6 +76,16 @@ fn add_point(edit own: Hull, edit opposite: Hull, edit slopes: SlopeRange, point
     if not opposite.trim(slopes) { break }
   }
 
+  prove every line: Line {
+    if was_consistent and slopes.allows(line) and not line.is_under(point.x, point.y) {
+      opposite.clears(line.mirrored())
+    }
+  } by {
+    if opposite.points.size > 0 {
+      ends_suffice(line.mirrored(), opposite.points.items(), slopes, point.mirrored())
+    }
+  }
+
   own.insert(point)
   own.trim(slopes)
   true
@@ -69,6 +97,12 @@ pub fn Region.highest_at(self, x: Coordinate) -> i128? {
     if @has(line) and result is some(y) { line.is_under(x, y) }
   }
 
+  claim if @is_consistent() and result is some(y) {
+    any line: Line { @has(line) and not line.is_under(x, y - 1) }
+  } by {
+    touching_is_enough(@ceilings, @mirrored_floors, @slopes)
+  }
+
   @ceilings.highest_at(x, @slopes)
 }
 
@@ -76,6 +110,15 @@ pub fn Region.highest_at(self, x: Coordinate) -> i128? {
 pub fn Region.lowest_at(self, x: Coordinate) -> i128? {
   claim every line: Line {
     if @has(line) and result is some(y) { line.is_over(x, y) }
+  }
+
+  claim if @is_consistent() and result is some(y) {
+    any line: Line { @has(line) and not line.is_over(x, y + 1) }
+  } by {
+    touching_is_enough(@mirrored_floors, @ceilings, @slopes)
+    prove every line: Line {
+      if @slopes.allows(line) and @mirrored_floors.is_touched_by(line) { @has(line.mirrored()) }
+    }
   }
 
   -(try @mirrored_floors.highest_at(-x, @slopes))
@@ -89,4 +132,47 @@ pub spec fn Region.has(self, line: Line) -> Bool {
 
 spec fn is_between(line: Line, own: Hull, opposite: Hull, slopes: SlopeRange) -> Bool {
   slopes.allows(line) and own.clears(line) and opposite.clears(line.mirrored())
+}
+
+pub spec fn Region.is_consistent(self) -> Bool {
+  are_consistent(@ceilings, @mirrored_floors, @slopes)
+}
+
+// Both hulls are trimmed, and no line in range is both over a ceiling and under a floor.
+spec fn are_consistent(own: Hull, opposite: Hull, slopes: SlopeRange) -> Bool {
+  slopes.is_ordered()
+    and is_trimmed(own.points.items(), slopes)
+    and is_trimmed(opposite.points.items(), slopes)
+    and every line: Line {
+      if slopes.allows(line) { own.clears(line) or opposite.clears(line.mirrored()) }
+    }
+}
+
+// A line in range that touches one hull clears the other, since it would if it were raised a
+// little.
+proof fn touching_is_enough(own: Hull, opposite: Hull, slopes: SlopeRange) {
+  require are_consistent(own, opposite, slopes) or are_consistent(opposite, own, slopes)
+  claim every line: Line {
+    if slopes.allows(line) and own.is_touched_by(line) { opposite.clears(line.mirrored()) }
+  } by {
+    raised = Line { rise: 2 * line.rise, run: 2 * line.run, base: 2 * line.base + 1 }
+    prove slopes.allows(raised) and slopes.allows(raised.mirrored()) and not own.clears(raised)
+    prove opposite.clears(raised.mirrored())
+  }
+}
+
+pub proof fn Region.has_a_line(self) {
+  require @is_consistent()
+  claim any line: Line { @has(line) }
+
+  if @ceilings.points.size > 0 {
+    supports(@ceilings.points.items(), @slopes, 0, @slopes.low)
+    touching_is_enough(@ceilings, @mirrored_floors, @slopes)
+    prove @has(@slopes.low.through(@ceilings.points[0]))
+  } else if @mirrored_floors.points.size > 0 {
+    supports(@mirrored_floors.points.items(), @slopes, 0, @slopes.low)
+    prove @has(@slopes.low.through(@mirrored_floors.points[0]).mirrored())
+  } else {
+    prove @has(@slopes.low.through(Point { x: 0, y: 0 }))
+  }
 }
