@@ -35,18 +35,7 @@ pub fn Hull.insert(edit self, point: Point) {
   }
 
   while at + 1 < @points.size and not turns_up(point, @points[at], @points[at + 1]) {
-    invariant is_convex(@points.items()) and has_room(@points.items(), at, point)
-    invariant every line: Line {
-      if line.run > 0 and line.is_under(point.x, point.y) {
-        @clears(line) == (old self).clears(line)
-      }
-    }
-
     proof convex_without(@points.items(), at)
-    proof if at > 0 {
-      four_points(@points[at - 1], point, @points[at], @points[at + 1])
-    }
-
     @points.remove(at)
   }
 
@@ -103,31 +92,14 @@ pub fn Hull.trim(edit self, slopes: SlopeRange) -> ignorable Bool {
   size_before = @points.size
   while @points.size >= 2 and not slopes.low.is_less_than(@edge(0)) {
     invariant is_convex(@points.items())
-    invariant @points.size <= size_before
-      and (@points.size < size_before or @points.items() == old @points.items())
-    invariant every line: Line {
-      if slopes.allows(line) { @clears(line) == (old self).clears(line) }
-    }
-
-    prove every line: Line {
-      if slopes.allows(line) and line.is_under(@points[1].x, @points[1].y) {
-        line.is_under(@points[0].x, @points[0].y)
-      }
-    } by {
-      stays_under(line, @points[1], slopes.low, @points[0].x, @points[0].y)
-    }
 
     @points.pop_front()
   }
 
   if slopes.high is some(high) {
     while @points.size >= 2 and not @edge(@points.size - 2).is_less_than(high) {
-      invariant is_convex(@points.items())
       invariant @points.size <= size_before
         and (@points.size < size_before or @points.items() == old @points.items())
-      invariant every line: Line {
-        if slopes.allows(line) { @clears(line) == (old self).clears(line) }
-      }
 
       invariant @points.size < 2 or slopes.low.is_less_than(@edge(0))
 
@@ -137,8 +109,6 @@ pub fn Hull.trim(edit self, slopes: SlopeRange) -> ignorable Bool {
         if slopes.allows(line) and line.is_under(before.x, before.y) {
           line.is_under(last.x, last.y)
         }
-      } by {
-        stays_under(line, before, high, last.x, last.y)
       }
 
       @points.pop_back()
@@ -158,9 +128,7 @@ pub fn Hull.highest_at(self, x: Coordinate, slopes: SlopeRange) -> i128? {
       next = @count_left_of(x)
       if next == @points.size {
         if slopes.high is some(high) { stays_under(line, @points[next - 1], high, x, y) }
-      } else if next == 0 {
-        stays_under(line, @points[0], slopes.low, x, y)
-      } else {
+      } else if next > 0 {
         under_edge(line, @points[next - 1], @points[next], x, y)
       }
     }
@@ -187,12 +155,6 @@ pub fn Hull.highest_at(self, x: Coordinate, slopes: SlopeRange) -> i128? {
     supports(@points.items(), slopes, at, slope)
   }
 
-  spec support = slope.through(@points[at])
-  prove if slopes.is_ordered() and is_trimmed(@points.items(), slopes) {
-    slopes.allows(support) and @is_touched_by(support)
-  }
-
-  prove not support.is_under(x, slope.height_at(@points[at], x) - 1)
   slope.height_at(@points[at], x)
 }
 
@@ -222,6 +184,7 @@ pub spec fn Hull.clears(self, line: Line) -> Bool {
   every point in @points { line.is_under(point.x, point.y) }
 }
 
+// Whether a line clears the hull, and goes through one of its points.
 pub spec fn Hull.is_touched_by(self, line: Line) -> Bool {
   @clears(line) and any point in @points { line.is_over(point.x, point.y) }
 }

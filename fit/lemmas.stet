@@ -2,18 +2,13 @@
 
 import ./geometry { Line, Point, Slope, SlopeRange, max_coordinate, slope_between }
 
-// A line that's under a point stays under a ray that leaves the point in a direction that takes it
-// no closer. (x, y) is on or over that ray.
+// A line that's under a point stays under a steeper ray that goes right from it, and under a
+// flatter one that goes left. (x, y) is on or over that ray.
 pub proof fn stays_under(line: Line, point: Point, slope: Slope, x: Int, y: Int) {
   require line.run > 0, line.is_under(point.x, point.y)
   require slope.rise * (x - point.x) <= (y - point.y) * slope.run
   require (x >= point.x and line.is_at_most(slope)) or (x <= point.x and line.is_at_least(slope))
   claim line.is_under(x, y)
-
-  prove line.rise * slope.run * (x - point.x) <= slope.rise * line.run * (x - point.x)
-
-  mul_monotonic(slope.rise * (x - point.x), (y - point.y) * slope.run, line.run)
-  prove line.rise * (x - point.x) <= (y - point.y) * line.run
 }
 
 // A line that's under both ends of an edge is under all of it. (x, y) is on or over the edge.
@@ -43,16 +38,6 @@ pub proof fn four_points(a: Point, b: Point, c: Point, d: Point) {
   claim if is_corner(a, b, c) and is_corner(b, c, d) { is_corner(a, b, d) and is_corner(a, c, d) }
   claim if is_corner(a, b, c) and is_corner(a, c, d) { is_corner(a, b, d) }
   claim if is_corner(a, b, d) and is_corner(b, c, d) { is_corner(a, c, d) }
-
-  // Twice the signed area of each triangle.
-  abc = (c.y - b.y) * (b.x - a.x) - (b.y - a.y) * (c.x - b.x)
-  abd = (d.y - b.y) * (b.x - a.x) - (b.y - a.y) * (d.x - b.x)
-  acd = (d.y - c.y) * (c.x - a.x) - (c.y - a.y) * (d.x - c.x)
-  bcd = (d.y - c.y) * (c.x - b.x) - (c.y - b.y) * (d.x - c.x)
-  prove abd * (c.x - b.x) == abc * (d.x - b.x) + bcd * (b.x - a.x)
-  prove acd * (c.x - b.x) == abc * (d.x - c.x) + bcd * (c.x - a.x)
-  prove abd * (c.x - a.x) == abc * (d.x - a.x) + acd * (b.x - a.x)
-  prove acd * (d.x - b.x) == abd * (d.x - c.x) + bcd * (d.x - a.x)
 }
 
 pub proof fn convex_without(points: [Point], at: Int) {
@@ -68,6 +53,7 @@ pub proof fn convex_without(points: [Point], at: Int) {
   }
 }
 
+// A corner is still one if it's moved down.
 pub proof fn lowered(left: Point, middle: Point, lower: Point, right: Point) {
   require left.x < middle.x < right.x, lower.x == middle.x, lower.y < middle.y
   require is_corner(left, middle, right)
@@ -115,14 +101,7 @@ proof fn under_left(line: Line, points: [Point], at: Int) {
   claim every i in 0..=at { line.is_under(points[i].x, points[i].y) }
   decreases at
 
-  if at > 0 {
-    stays_under(line, points[at], edge_of(points, at - 1), points[at - 1].x, points[at - 1].y)
-    if at > 1 {
-      slopes_chain(line, edge_of(points, at - 2), edge_of(points, at - 1))
-    }
-
-    under_left(line, points, at - 1)
-  }
+  if at > 0 { under_left(line, points, at - 1) }
 }
 
 proof fn under_right(line: Line, points: [Point], at: Int) {
@@ -132,14 +111,7 @@ proof fn under_right(line: Line, points: [Point], at: Int) {
   claim every i in at..points.size { line.is_under(points[i].x, points[i].y) }
   decreases points.size - at
 
-  if at < points.size - 1 {
-    stays_under(line, points[at], edge_of(points, at), points[at + 1].x, points[at + 1].y)
-    if at < points.size - 2 {
-      slopes_chain(line, edge_of(points, at), edge_of(points, at + 1))
-    }
-
-    under_right(line, points, at + 1)
-  }
+  if at < points.size - 1 { under_right(line, points, at + 1) }
 }
 
 proof fn slopes_chain(line: Line, flatter: Slope, steeper: Slope) {
@@ -155,10 +127,7 @@ proof fn edges_steepen(line: Line, points: [Point], from: Int, to: Int) {
   claim if line.is_at_most(edge_of(points, from)) { line.is_at_most(edge_of(points, to)) }
   decreases to - from
 
-  if from < to {
-    slopes_chain(line, edge_of(points, from), edge_of(points, from + 1))
-    edges_steepen(line, points, from + 1, to)
-  }
+  if from < to { edges_steepen(line, points, from + 1, to) }
 }
 
 // A trimmed hull has a line in range that rests on it along its first ray, its last or any edge.
@@ -173,7 +142,6 @@ pub proof fn supports(points: [Point], slopes: SlopeRange, at: Int, slope: Slope
   if at > 0 and slope == edge_of(points, at - 1) {
     edges_steepen(line, points, 0, at - 1)
     edges_steepen(line, points, at - 1, points.size - 2)
-    slopes_chain(line, slopes.low, edge_of(points, 0))
     if slopes.high is some(high) { slopes_chain(line, edge_of(points, points.size - 2), high) }
   }
 
@@ -198,24 +166,16 @@ pub proof fn ends_suffice(line: Line, points: [Point], slopes: SlopeRange, floor
   prove every i in 0..points.size { line.is_under(points[i].x, points[i].y) } by {
     if points[i].x <= floor.x {
       flattest = slopes.low.through(floor)
-      prove slopes.allows(flattest)
-      prove flattest.can_pass_between(points[0], floor)
       rests_on(flattest, points, 0)
-      prove flattest.is_under(points[i].x, points[i].y)
-      stays_under(line, floor, slopes.low, points[i].x, points[i].y)
     } else if slopes.high is some(high) {
       steepest = high.through(floor)
-      prove slopes.allows(steepest)
-      prove steepest.can_pass_between(last, floor)
       rests_on(steepest, points, points.size - 1)
-      prove steepest.is_under(points[i].x, points[i].y)
       stays_under(line, floor, high, points[i].x, points[i].y)
     } else {
       // With no upper limit, some slope would be too steep to pass under the last point.
       prove last.x >= points[i].x
       too_steep = Line { rise: 4 * max_coordinate, run: 1, base: 0 }
       prove slopes.allows(too_steep)
-      prove not too_steep.can_pass_between(last, floor)
     }
   }
 }

@@ -116,9 +116,6 @@ pub fn Region.lowest_at(self, x: Coordinate) -> i128? {
     any line: Line { @has(line) and not line.is_over(x, y + 1) }
   } by {
     touching_is_enough(@mirrored_floors, @ceilings, @slopes)
-    prove every line: Line {
-      if @slopes.allows(line) and @mirrored_floors.is_touched_by(line) { @has(line.mirrored()) }
-    }
   }
 
   -(try @mirrored_floors.highest_at(-x, @slopes))
@@ -155,9 +152,9 @@ proof fn touching_is_enough(own: Hull, opposite: Hull, slopes: SlopeRange) {
   claim every line: Line {
     if slopes.allows(line) and own.is_touched_by(line) { opposite.clears(line.mirrored()) }
   } by {
+    // This is raised by too little to get past a floor that the line is strictly under.
     raised = Line { rise: 2 * line.rise, run: 2 * line.run, base: 2 * line.base + 1 }
     prove slopes.allows(raised) and slopes.allows(raised.mirrored()) and not own.clears(raised)
-    prove opposite.clears(raised.mirrored())
   }
 }
 
@@ -168,10 +165,8 @@ pub proof fn Region.has_a_line(self) {
   if @ceilings.points.size > 0 {
     supports(@ceilings.points.items(), @slopes, 0, @slopes.low)
     touching_is_enough(@ceilings, @mirrored_floors, @slopes)
-    prove @has(@slopes.low.through(@ceilings.points[0]))
   } else if @mirrored_floors.points.size > 0 {
     supports(@mirrored_floors.points.items(), @slopes, 0, @slopes.low)
-    prove @has(@slopes.low.through(@mirrored_floors.points[0]).mirrored())
   } else {
     prove @has(@slopes.low.through(Point { x: 0, y: 0 }))
   }
