@@ -13,3 +13,9 @@
 4. My ranges are as narrow as if every exchange of the epoch had been kept.
 5. Only points that limit the possible lines are kept.
 6. No timestamp that a peer sends can crash my program or overflow a comparison, and an exchange that's refused changes nothing.
+
+## Other rules
+- A line may touch a point, so a delay of exactly zero isn't a jump.
+- An exchange that no line could fit even by itself counts as a jump, and isn't refused. A clock may have been set in the middle of it, and then the old epoch's answers would be wrong.
+- One exchange adds at most 1 to `epoch`, which starts at 0.
+- A tick can be up to 10^17, and `max_drift_ppm` up to 1,000,000. A value outside those ranges is the caller's bug, and panics.

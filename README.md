@@ -1,3 +1,70 @@
 # clock_drift
 
-Estimates the offset and drift between two clocks from delayed timestamps.
+A Stet package that estimates the offset and drift between two clocks. Give it the four timestamps of each round trip, and it converts a remote time into an interval of local time, and tells you when a clock jumps. It assumes nothing about delays except that they're never negative, and it uses no floats, ports or clocks of its own.
+
+Add it to your project with `stet add PATH_TO_THIS_FOLDER time/clock_drift`.
+
+```stet
+import time/clock_drift { Estimator, Exchange }
+
+fn main() {
+  var estimator = Estimator.new()
+  for exchange in [
+    Exchange { local_sent: 5000, remote_received: 10, remote_sent: 12, local_received: 5020 },
+    Exchange { local_sent: 6001, remote_received: 1008, remote_sent: 1010, local_received: 6015 },
+  ] {
+    if estimator.add(exchange) == :new_epoch { Console.print("a clock jumped") }
+  }
+
+  if estimator.to_local(500) is some(local) {
+    Console.print("remote 500 was from {local.low} to {local.high}")  // From 5490 to 5509.
+  }
+}
+```
+
+demo/main.stet polls a simulated sensor whose clock drifts and then jumps. Build it with `stet build demo/main.stet -o tmp/demo`, and run `tmp/demo`.
+
+## Calls
+| Call | What it gives |
+|-|-|
+| `Estimator.new(options)` | An estimator with no exchanges. The options can be left out. |
+| `add(exchange)` | `:same_epoch`, or `:new_epoch` if no line fits any longer. An epoch's exchanges may come in any order. |
+| `to_local(remote)` | The local times at which the remote clock can have shown that reading. |
+| `offset_at(remote)` | What local minus remote time can be at that remote time. |
+| `drift_ppb()` | How much faster the local clock can be running, in parts per billion. |
+| `rates()` | The least and greatest local time per unit of remote time, as exact fractions. |
+| `epoch`, `point_count()` | How many jumps were noticed, and how many points are kept. |
+
+An `Interval` includes both `low` and `high`, which are rounded outward. It's none until the epoch's exchanges limit both ends to numbers that fit in an Int. That usually takes two whole exchanges, or one if you set `max_drift_ppm`.
+
+Timestamps are integers in any unit. The two clocks may use different ones, but then only `to_local` and `rates` are meaningful. A timestamp further from 0 than 4.5 × 10^18 (the year 2112, in nanoseconds since 1970) fails with `OutOfRange`.
+
+| Option | Default | Meaning |
+|-|-|-|
+| `local_tick`, `remote_tick` | 1 | A reading `t` means a true time from `t` to `t + tick`. For nanoseconds from a clock that steps every millisecond, use 1,000,000. Use 0 for exact times. |
+| `max_drift_ppm` | none | The most that the local clock can gain or lose against the remote one. Set it if you know it, since early intervals are then much narrower and early jumps get noticed. |
+
+## Jumps
+A new epoch begins with the first message that doesn't fit. If that's a reply, its request may be from before the jump, and is left out. The same goes for an exchange in which a clock ran backward. If you have other exchanges in flight when an epoch begins, drop them for the same reason.
+
+No method can see a jump that a longer delay or another rate would explain. Until one is noticed, the intervals can miss the true time. A rate that wanders, as a crystal's does with temperature, also begins a new epoch once no straight line fits.
+
+## Cost
+Each request is a point that the line from remote to local time is on or over, and each reply is a point that it's on or under. Only the corners of those two hulls that a feasible line can rest on are kept, which was at most 7 points over a million randomly delayed exchanges. In bench/main.stet, adding one of those takes about 80 ns, and a conversion about 30 ns.
+
+At worst, delays that follow a smooth curve keep every point. Calls then take logarithmic time (amortized for `add`), except that adding an exchange out of order takes linear time.
+
+## What's proved
+A line here has any rational rate and offset.
+- If both clocks run steadily, within the options that you gave, no jump is reported and the true local time is in any interval that `to_local` returns (proved.stet). The offsets, rates and drift that are returned cover every line that fits.
+- Dropping points loses nothing. An exchange rules out exactly the lines that contradict it.
+- A new epoch begins exactly when no line is left, or a clock ran backward within the exchange. Its lines are then limited by that exchange or its reply, and by nothing older.
+- Neither end of an interval from `to_local` or `offset_at` could be moved in by 1.
+- No timestamp can overflow the arithmetic or cause a panic. One that's out of range is refused, and changes nothing.
+
+## What's only tested
+These are compared with a model that keeps every message:
+- An interval is none only for the reasons above.
+- `rates` and `drift_ppb` are as narrow as they can be.
+- No point is kept that doesn't limit a line.
+- A new epoch keeps the request in just the cases above.
