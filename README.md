@@ -60,7 +60,7 @@ A line here has any rational rate and offset.
 - Dropping points loses nothing. An exchange rules out exactly the lines that contradict it.
 - A new epoch begins exactly when no line is left, or a clock ran backward within the exchange. Its lines are then limited by that exchange or its reply, and by nothing older.
 - Neither end of an interval from `to_local` or `offset_at` could be moved in by 1.
-- No timestamp can overflow the arithmetic or cause a panic. One that's out of range is refused, and changes nothing.
+- No timestamp can overflow the arithmetic or cause a panic. One that's out of range is refused, and changes nothing. The only sum that is checked at run time is the count of epochs.
 
 ## What's only tested
 These are compared with a model that keeps every message:

@@ -132,6 +132,7 @@ pub fn Estimator.add(edit self, exchange: Exchange) -> Outcome fails OutOfRange 
 // The local times at which the remote clock can have shown this reading. Returns none until this
 // epoch's exchanges limit them on both sides, to times that fit in an Int.
 pub fn Estimator.to_local(self, remote: Int) -> Interval? fails OutOfRange {
+  claim never panics
   claim succeeds == is_in_range(remote)
   claim if succeeds and result is some(local) {
     every line: Line {
@@ -156,6 +157,7 @@ pub fn Estimator.to_local(self, remote: Int) -> Interval? fails OutOfRange {
 // What local time minus remote time can be, at the instant when the remote time is exactly this.
 // Returns none for the same reasons as to_local.
 pub fn Estimator.offset_at(self, remote: Int) -> Interval? fails OutOfRange {
+  claim never panics
   claim succeeds == is_in_range(remote)
   claim if succeeds and result is some(offset) {
     every line: Line {
@@ -180,6 +182,7 @@ pub fn Estimator.offset_at(self, remote: Int) -> Interval? fails OutOfRange {
 
 // The rates of the lines that fit, with no rounding. The two clocks needn't count in the same unit.
 pub fn Estimator.rates(self) -> RateRange {
+  claim never panics
   claim result.low.remote > 0 and if result.high is some(high) { high.remote > 0 }
   claim every line: Line {
     if @considers(line) {
@@ -194,6 +197,7 @@ pub fn Estimator.rates(self) -> RateRange {
 // How much faster the local clock can be running than the remote one, in parts per billion. Returns
 // none until this epoch's exchanges limit that, to a number that fits in an Int.
 pub fn Estimator.drift_ppb(self) -> Interval? {
+  claim never panics
   claim if result is some(drift) {
     every line: Line {
       if @considers(line) {

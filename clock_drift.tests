@@ -147,3 +147,9 @@ test "an exchange that's held for longer than it took can't fit with a limit on 
   expect estimator.add(exchange(0, 0, 500, 100)) == :new_epoch
   expect estimator.point_count() == 1
 }
+
+test "a refusal names the timestamp and the limit" {
+  refusal = OutOfRange { timestamp: -4_500_000_000_000_000_001 }
+  expect "{refusal}"
+    == "the timestamp -4500000000000000001 is further from 0 than 4500000000000000000"
+}
