@@ -1,3 +1,6 @@
+import sim
+import tasks
+
 const exact = Options { local_tick: 0, remote_tick: 0 }
 
 fn exchange(t1: Int, t2: Int, t3: Int, t4: Int) -> Exchange {
@@ -152,4 +155,97 @@ test "a refusal names the timestamp and the limit" {
   refusal = OutOfRange { timestamp: -4_500_000_000_000_000_001 }
   expect "{refusal}"
     == "the timestamp -4500000000000000001 is further from 0 than 4500000000000000000"
+}
+
+test "a drift that doesn't fit in an Int isn't returned, though the rate is" {
+  // The first is the greatest whole rate whose drift fits.
+  (steepest, drift) = each<(Int, Interval?)>(
+    (9_223_372_037, Interval { low: -billion, high: 9_223_372_036_000_000_000 }),
+    (9_223_372_038, none),
+    (max_timestamp, none),
+  )
+
+  var estimator = Estimator.new(exact)
+  _ = estimator.add(exchange(0, 0, 0, 0))
+  _ = estimator.add(exchange(0, 1, 1, steepest))
+  expect estimator.drift_ppb() == drift
+  expect estimator.rates().high == Rate { local: steepest, remote: 1 }
+}
+
+test "a drift is none if even its low end is too large" {
+  var estimator = Estimator.new(exact)
+  for remote in [0, 1] {
+    local = remote * max_timestamp
+    expect estimator.add(exchange(local, remote, remote, local)) == :same_epoch
+  }
+
+  expect estimator.drift_ppb() is none
+  expect estimator.rates().low == Rate { local: max_timestamp, remote: 1 }
+  expect estimator.to_local(1) == Interval { low: max_timestamp, high: max_timestamp }
+}
+
+test "an offset that doesn't fit in an Int isn't returned, though the local time is" {
+  var estimator = Estimator.new(exact)
+  far = each(max_timestamp, -max_timestamp)
+  step = far.sign()
+  _ = estimator.add(exchange(0, -far, -far, 0))
+  _ = estimator.add(exchange(far, step - far, step - far, far))
+  expect estimator.to_local(2 * step - far) == Interval { low: 2 * far, high: 2 * far }
+  expect estimator.offset_at(2 * step - far) is none
+}
+
+const largest_tick = 100_000_000_000_000_000
+
+test "the largest ticks work at the ends of the range of timestamps" {
+  var estimator = Estimator.new(Options { local_tick: largest_tick, remote_tick: largest_tick })
+  far = max_timestamp
+  for time in [-far, far] {
+    expect estimator.add(exchange(time, time, time, time)) == :same_epoch
+  }
+
+  expect estimator.offset_at(0) == Interval { low: -largest_tick, high: largest_tick }
+  expect estimator.to_local(0) == Interval { low: -largest_tick, high: 2 * largest_tick }
+  expect estimator.to_local(far)?.high == 4_702_247_191_011_235_956
+  expect estimator.to_local(-far)?.low == -4_602_247_191_011_235_956
+  expect estimator.drift_ppb() == Interval { low: -21_978_022, high: 22_471_911 }
+  expect estimator.add(exchange(far, -far, -far, far)) == :new_epoch
+}
+
+test "the largest limit on drift allows rates from 0 to 2" {
+  var estimator = Estimator.new(Options { ..exact, max_drift_ppm: 1_000_000 })
+  _ = estimator.add(exchange(0, 0, 0, 0))
+  expect estimator.drift_ppb() == Interval { low: -billion, high: billion }
+  expect estimator.to_local(max_timestamp) == Interval { low: 0, high: 2 * max_timestamp }
+
+  local = each(-1, 0, 200, 201)
+  outcome = estimator.add(exchange(local, 100, 100, local))
+  expect (outcome == :same_epoch) == (0 <= local <= 200)
+}
+
+test "a limit of 0 on drift allows only a rate of 1" {
+  var estimator = Estimator.new(Options { ..exact, max_drift_ppm: 0 })
+  _ = estimator.add(trip(0, 1000))
+  expect estimator.drift_ppb() == Interval { low: 0, high: 0 }
+  expect estimator.offset_at(max_timestamp) == Interval { low: 995, high: 1005 }
+}
+
+fn panics(local_tick: Int = 1, remote_tick: Int = 1, max_drift_ppm: Int = 0) -> Bool {
+  tasks.isolated(() => {
+    _ = Estimator.new(Options { local_tick, remote_tick, max_drift_ppm })
+  }) catch tasks.StopReport(_) {
+    return true
+  }
+
+  false
+}
+
+test "an option that's just outside its range panics, and one at its end doesn't" {
+  sim.allow_panics(6)
+  for tick in [-1, 0, largest_tick, largest_tick + 1] {
+    is_outside = tick < 0 or tick > largest_tick
+    expect panics(local_tick: tick) == is_outside and panics(remote_tick: tick) == is_outside
+  }
+
+  expect panics(max_drift_ppm: -1) and panics(max_drift_ppm: 1_000_001)
+  expect not panics(max_drift_ppm: 0) and not panics(max_drift_ppm: 1_000_000)
 }
