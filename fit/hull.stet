@@ -2,7 +2,7 @@
 
 import ./geometry { Coordinate, Line, Point, Slope, SlopeRange, slope_between }
 import ./lemmas {
-  convex_without, four_points, is_convex, is_corner, is_trimmed, lowered, stays_under, supports,
+  any_three, four_points, is_convex, is_corner, is_trimmed, lowered, stays_under, supports,
   under_edge,
 }
 
@@ -21,43 +21,82 @@ pub fn Hull.insert(edit self, point: Point) {
     }
   }
 
-  var at = @count_left_of(point.x)
-  if at < @points.size and @points[at].x == point.x {
-    if @points[at].y <= point.y { return }
-    proof if 0 < at < @points.size - 1 {
-      lowered(@points[at - 1], @points[at], point, @points[at + 1])
+  // The new point replaces those in from..to. They're removed together, since removing each by
+  // itself from the middle of a hull would take quadratic time.
+  var from = @count_left_of(point.x), to = from
+  if to < @points.size and @points[to].x == point.x {
+    if @points[to].y <= point.y { return }
+    proof if 0 < to < @points.size - 1 {
+      lowered(@points[to - 1], @points[to], point, @points[to + 1])
     }
 
-    proof convex_without(@points.items(), at)
-    @points.remove(at)
-  } else if 0 < at < @points.size and not turns_up(@points[at - 1], point, @points[at]) {
+    to += 1
+  } else if 0 < to < @points.size and not turns_up(@points[to - 1], point, @points[to]) {
     return
   }
 
-  while at + 1 < @points.size and not turns_up(point, @points[at], @points[at + 1]) {
-    proof convex_without(@points.items(), at)
-    @points.remove(at)
-  }
+  while to + 1 < @points.size and not turns_up(point, @points[to], @points[to + 1]) {
+    invariant can_replace(@points.items(), from, to, point)
 
-  while at >= 2 and not turns_up(@points[at - 2], @points[at - 1], point) {
-    invariant is_convex(@points.items()) and has_room(@points.items(), at, point)
-    invariant at + 1 >= @points.size or is_corner(point, @points[at], @points[at + 1])
-    invariant every line: Line {
-      if line.run > 0 and line.is_under(point.x, point.y) {
-        @clears(line) == (old self).clears(line)
-      }
+    proof if from > 0 {
+      any_three(@points.items(), from - 1, to, to + 1)
+      four_points(@points[from - 1], point, @points[to], @points[to + 1])
     }
 
-    proof convex_without(@points.items(), at - 1)
-    proof if at < @points.size {
-      four_points(@points[at - 2], @points[at - 1], point, @points[at])
-    }
-
-    at -= 1
-    @points.remove(at)
+    to += 1
   }
 
-  @points.insert(at, point)
+  while from >= 2 and not turns_up(@points[from - 2], @points[from - 1], point) {
+    invariant can_replace(@points.items(), from, to, point)
+
+    proof if to < @points.size {
+      any_three(@points.items(), from - 2, from - 1, to)
+      four_points(@points[from - 2], @points[from - 1], point, @points[to])
+    }
+
+    from -= 1
+  }
+
+  remove_range(edit @points, from, to)
+  @points.insert(from, point)
+}
+
+// Removes the points in from..to, and closes the gap from the nearer end.
+fn remove_range(edit points: Deque<Point>, from: Int, to: Int) {
+  require 0 <= from <= to <= points.size
+  spec before = (old points).items()
+
+  claim points.items() == before[..from] + before[to..]
+
+  count = to - from
+  if count == 0 { return }
+  if from < points.size - to {
+    for i in reverse 0..from {
+      invariant points.items() == before[..i + count] + before[i..from] + before[to..]
+
+      points.set(i + count, points[i])
+    }
+
+    spec shifted = points.items()
+    for done in 0..count {
+      invariant points.items() == shifted[done..]
+
+      points.pop_front()
+    }
+  } else {
+    for i in to..points.size {
+      invariant points.items() == before[..from] + before[to..i] + before[i - count..]
+
+      points.set(i - count, points[i])
+    }
+
+    spec shifted = points.items()
+    for done in 0..count {
+      invariant points.items() == shifted[..shifted.size - done]
+
+      points.pop_back()
+    }
+  }
 }
 
 // Whether the path through three points, from left to right, gets steeper at the middle one.
@@ -189,10 +228,18 @@ pub spec fn Hull.is_touched_by(self, line: Line) -> Bool {
   @clears(line) and any point in @points { line.is_over(point.x, point.y) }
 }
 
-// Whether a point belongs just before points[at], and would be a corner there.
-spec fn has_room(points: [Point], at: Int, point: Point) -> Bool {
-  0 <= at <= points.size
-    and (at == 0 or points[at - 1].x < point.x)
-    and (at == points.size or point.x < points[at].x)
-    and (at == 0 or at == points.size or is_corner(points[at - 1], point, points[at]))
+// Whether a point would be a corner in place of points[from..to], and leave no use for them.
+spec fn can_replace(points: [Point], from: Int, to: Int, point: Point) -> Bool {
+  0 <= from <= to <= points.size
+    and (from == 0 or points[from - 1].x < point.x)
+    and (to == points.size or point.x < points[to].x)
+    and (from == 0 or to == points.size or is_corner(points[from - 1], point, points[to]))
+    and every line: Line {
+      if line.run > 0
+          and line.is_under(point.x, point.y)
+          and (from == 0 or line.is_under(points[from - 1].x, points[from - 1].y))
+          and (to == points.size or line.is_under(points[to].x, points[to].y)) {
+        every i in from..to { line.is_under(points[i].x, points[i].y) }
+      }
+    }
 }

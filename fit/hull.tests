@@ -20,6 +20,21 @@ test "a low point removes its neighbors on both sides" {
   expect hull_of(bowl + [(15, -20)]).pairs() == [(0, 0), (15, -20), (30, 60)]
 }
 
+test "a low point removes a run of points from any part of a hull" {
+  curve = List.filled_by(12, x => (x, 2 * x * x))
+  x = each(0..12)
+  reach = each(1..6)
+
+  // The tangents from this point touch the curve at that distance on either side.
+  low = (x, 2 * x * x - 2 * reach * reach)
+  kept = curve.filter(((other, _)) => {
+    is_end = other is 0 | 11
+    other != x and (is_end or (other - x).abs() >= reach)
+  })
+
+  expect hull_of(curve + [low]).pairs() == (kept + [low]).sorted()
+}
+
 test "a point on an edge, over it or over a corner isn't kept" {
   expect hull_of(bowl + [each((15, 20), (15, 21), (10, 10), (10, 11))]).pairs() == bowl
 }

@@ -40,16 +40,21 @@ pub proof fn four_points(a: Point, b: Point, c: Point, d: Point) {
   claim if is_corner(a, b, d) and is_corner(b, c, d) { is_corner(a, c, d) }
 }
 
-pub proof fn convex_without(points: [Point], at: Int) {
-  require is_convex(points), 0 <= at < points.size
-  claim is_convex(points.without(at))
+// Any three points of a hull make a corner, and not just neighbors.
+pub proof fn any_three(points: [Point], left: Int, middle: Int, right: Int) {
+  require is_convex(points), 0 <= left < middle < right < points.size
+  claim points[left].x < points[middle].x < points[right].x
+  claim is_corner(points[left], points[middle], points[right])
+  decreases right - left
 
-  if at >= 2 and at + 1 < points.size {
-    four_points(points[at - 2], points[at - 1], points[at], points[at + 1])
-  }
-
-  if at >= 1 and at + 2 < points.size {
-    four_points(points[at - 1], points[at], points[at + 1], points[at + 2])
+  if left + 1 < middle {
+    any_three(points, left, left + 1, middle)
+    any_three(points, left + 1, middle, right)
+    four_points(points[left], points[left + 1], points[middle], points[right])
+  } else if middle + 1 < right {
+    any_three(points, left, middle, right - 1)
+    any_three(points, middle, right - 1, right)
+    four_points(points[left], points[middle], points[right - 1], points[right])
   }
 }
 
