@@ -10,6 +10,7 @@ pub module
 
 must only panic explicitly
 
+import cost
 import ./fit/geometry { Point, Slope, SlopeRange }
 import ./fit/region { Region }
 
@@ -80,6 +81,7 @@ pub fn Estimator.new(options: Options = Options {}) -> Estimator {
 // may come in any order.
 pub fn Estimator.add(edit self, exchange: Exchange) -> Outcome fails OutOfRange {
   claim terminates
+  claim cost.steps() <= 1000 + 50 * (old self).point_count()
   claim succeeds == exchange.is_in_range()
   claim if fails { identical(self, old self) }
   claim @options == old @options
@@ -133,6 +135,7 @@ pub fn Estimator.add(edit self, exchange: Exchange) -> Outcome fails OutOfRange 
 // epoch's exchanges limit them on both sides, to times that fit in an Int.
 pub fn Estimator.to_local(self, remote: Int) -> Interval? fails OutOfRange {
   claim never panics
+  claim cost.steps() <= 120  // This is a binary search of each hull, however large.
   claim succeeds == is_in_range(remote)
   claim if succeeds and result is some(local) {
     every line: Line {
@@ -158,6 +161,7 @@ pub fn Estimator.to_local(self, remote: Int) -> Interval? fails OutOfRange {
 // Returns none for the same reasons as to_local.
 pub fn Estimator.offset_at(self, remote: Int) -> Interval? fails OutOfRange {
   claim never panics
+  claim cost.steps() <= 120
   claim succeeds == is_in_range(remote)
   claim if succeeds and result is some(offset) {
     every line: Line {
@@ -183,6 +187,7 @@ pub fn Estimator.offset_at(self, remote: Int) -> Interval? fails OutOfRange {
 // The rates of the lines that fit, with no rounding. The two clocks needn't count in the same unit.
 pub fn Estimator.rates(self) -> RateRange {
   claim never panics
+  claim cost.steps() <= 10
   claim result.low.remote > 0 and if result.high is some(high) { high.remote > 0 }
   claim every line: Line {
     if @considers(line) {
@@ -198,6 +203,7 @@ pub fn Estimator.rates(self) -> RateRange {
 // none until this epoch's exchanges limit that, to a number that fits in an Int.
 pub fn Estimator.drift_ppb(self) -> Interval? {
   claim never panics
+  claim cost.steps() <= 10
   claim if result is some(drift) {
     every line: Line {
       if @considers(line) {
@@ -236,6 +242,7 @@ fn Options.slopes(self) -> SlopeRange {
 // The region that an epoch begins with. It leaves out a request that contradicts the reply.
 fn first_region(slopes: SlopeRange, request: Point?, reply: Point) -> Region {
   claim if slopes.is_ordered() { result.is_consistent() }
+  claim cost.steps() <= 500
   claim (every line: Line {
     result.has(line) == (slopes.allows(line) and line.is_under(reply.x, reply.y))
   })
@@ -246,11 +253,15 @@ fn first_region(slopes: SlopeRange, request: Point?, reply: Point) -> Region {
           and line.is_over(floor.x, floor.y))
     }
 
+  var region = region_under(slopes, reply)
+  if request is some(floor) and not region.add_floor(floor) { return region_under(slopes, reply) }
+  region
+}
+
+fn region_under(slopes: SlopeRange, reply: Point) -> Region {
   var region = Region.new(slopes)
   if not region.add_ceiling(reply) { never }
-
-  var with_request = copy region
-  if request is some(floor) and with_request.add_floor(floor) { with_request } else { region }
+  region
 }
 
 // The claims above are written in terms of these definitions, which are never compiled.
