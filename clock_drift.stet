@@ -98,7 +98,7 @@ pub fn Estimator.add(edit self, exchange: Exchange) -> Outcome fails OutOfRange 
   }
 
   // Some line is always left. So by the claim above, if none fits, a new epoch begins.
-  claim any line: Line { @considers(line) } by { @region.has_a_line() }
+  claim any line: Line { @considers(line) } by { @region.reaches_its_slopes() }
 
   // A new epoch's lines are limited by nothing but this exchange, or its reply.
   claim if succeeds and result == :new_epoch {
@@ -196,6 +196,17 @@ pub fn Estimator.rates(self) -> RateRange {
     }
   }
 
+  // Each end is the rate of some line, and high is only none if no rate is too high.
+  claim any line: Line { @considers(line) and result.low.is_rate_of(line) }
+  claim if result.high is some(high) {
+    any line: Line { @considers(line) and high.is_rate_of(line) }
+  } else {
+    every rate: Int {
+      any line: Line { @considers(line) and line.rise > rate * line.run }
+    }
+  }
+
+  proof @region.reaches_its_slopes()
   RateRange { low: rate_of(@region.slopes.low), high: @region.slopes.high.map(rate_of) }
 }
 
@@ -207,11 +218,28 @@ pub fn Estimator.drift_ppb(self) -> Interval? {
   claim if result is some(drift) {
     every line: Line {
       if @considers(line) {
-        drift.low * line.run <= (line.rise - line.run) * 1_000_000_000 <= drift.high * line.run
+        drifts_at_least(line, drift.low) and drifts_at_most(line, drift.high)
       }
     }
   }
 
+  // Neither end could be moved in by 1.
+  claim if result is some(drift) {
+    (any line: Line {
+      @considers(line) and not drifts_at_least(line, drift.low + 1)
+    })
+      and any line: Line {
+        @considers(line) and not drifts_at_most(line, drift.high - 1)
+      }
+  }
+
+  // There's an answer unless some line's drift is beyond an Int.
+  claim (result is none) == any line: Line {
+    @considers(line)
+      and not (drifts_at_least(line, Int.min_value()) and drifts_at_most(line, Int.max_value()))
+  }
+
+  proof @region.reaches_its_slopes()
   low = @region.slopes.low
   high = try @region.slopes.high
   interval(low.times_rounded_down(billion) - billion, high.times_rounded_up(billion) - billion)
@@ -280,6 +308,16 @@ pub spec fn Exchange.is_in_range(self) -> Bool {
 
 // Whether a line is among those that the answers have to cover.
 pub spec fn Estimator.considers(self, line: Line) -> Bool { @region.has(line) }
+
+pub spec fn Rate.is_rate_of(self, line: Line) -> Bool { @local * line.run == line.rise * @remote }
+
+pub spec fn drifts_at_least(line: Line, ppb: Int) -> Bool {
+  (line.rise - line.run) * 1_000_000_000 >= ppb * line.run
+}
+
+pub spec fn drifts_at_most(line: Line, ppb: Int) -> Bool {
+  (line.rise - line.run) * 1_000_000_000 <= ppb * line.run
+}
 
 // Whether two steady clocks with these options can be related by a line.
 pub spec fn Options.permits(self, line: Line) -> Bool {

@@ -37,6 +37,8 @@ pub fn Slope.times_rounded_down(self, scale: Size) -> i128 {
     if line.run > 0 and line.is_at_least(self) { result * line.run <= line.rise * scale }
   }
 
+  claim @rise * scale < (result + 1) * @run
+
   (i128(@rise) * scale).floor_div(@run)
 }
 
@@ -44,6 +46,8 @@ pub fn Slope.times_rounded_up(self, scale: Size) -> i128 {
   claim every line: Line {
     if line.run > 0 and line.is_at_most(self) { line.rise * scale <= result * line.run }
   }
+
+  claim (result - 1) * @run < @rise * scale
 
   -(i128(-@rise) * scale).floor_div(@run)
 }

@@ -184,3 +184,14 @@ pub proof fn ends_suffice(line: Line, points: [Point], slopes: SlopeRange, floor
     }
   }
 }
+
+// The highest line that has the same slope as this one, and is under all the points.
+pub spec fn resting(line: Line, points: [Point]) -> Line {
+  claim result.rise == line.rise and result.run == line.run and is_under_all(result, points)
+  claim points.size == 0 or any point in points { result.is_over(point.x, point.y) }
+
+  last = points.last() else return line
+  base = last.y * line.run - line.rise * last.x
+  others = resting(line, points[..points.size - 1])
+  if points.size > 1 and others.base < base { others } else { Line { ..line, base } }
+}

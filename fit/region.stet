@@ -3,7 +3,7 @@
 import cost
 import ./geometry { Coordinate, Line, Point, SlopeRange }
 import ./hull { Hull }
-import ./lemmas { ends_suffice, is_trimmed, supports }
+import ./lemmas { ends_suffice, is_trimmed, resting }
 
 // A floor is a ceiling once it's mirrored, so one kind of hull does for both. Both hulls are kept
 // trimmed to the slopes, and each of those slopes has a line that passes between the hulls.
@@ -168,16 +168,39 @@ proof fn touching_is_enough(own: Hull, opposite: Hull, slopes: SlopeRange) {
   }
 }
 
-pub proof fn Region.has_a_line(self) {
-  require @is_consistent()
-  claim any line: Line { @has(line) }
+// Every slope in range is that of some line.
+proof fn Region.has_a_parallel(self, to: Line) {
+  require @is_consistent(), @slopes.allows(to)
+  claim any line: Line { @has(line) and line.rise == to.rise and line.run == to.run }
 
   if @ceilings.points.size > 0 {
-    supports(@ceilings.points.items(), @slopes, 0, @slopes.low)
     touching_is_enough(@ceilings, @mirrored_floors, @slopes)
-  } else if @mirrored_floors.points.size > 0 {
-    supports(@mirrored_floors.points.items(), @slopes, 0, @slopes.low)
+    prove @has(resting(to, @ceilings.points.items()))
   } else {
-    prove @has(@slopes.low.through(Point { x: 0, y: 0 }))
+    prove @has(resting(to, @mirrored_floors.points.items()).mirrored())
+  }
+}
+
+// Some line has the least slope, and some has the greatest, or else one is steeper than any Int.
+pub proof fn Region.reaches_its_slopes(self) {
+  require @is_consistent()
+  claim any line: Line {
+    @has(line) and line.rise == @slopes.low.rise and line.run == @slopes.low.run
+  }
+
+  claim if @slopes.high is some(high) {
+    any line: Line {
+      @has(line) and line.rise == high.rise and line.run == high.run
+    }
+  } else {
+    any line: Line { @has(line) and line.rise == 1 << 64 and line.run == 1 }
+  }
+
+  origin = Point { x: 0, y: 0 }
+  @has_a_parallel(@slopes.low.through(origin))
+  if @slopes.high is some(high) {
+    @has_a_parallel(high.through(origin))
+  } else {
+    @has_a_parallel(Line { rise: 1 << 64, run: 1, base: 0 })
   }
 }
