@@ -69,6 +69,9 @@ pub type Estimator {
   pub readonly epoch: Int,
 }
   claim @region.is_consistent()
+  claim every line: Line {
+    if @considers(line) { @options.permits(line) }
+  }
 
 pub fn Estimator.new(options: Options = Options {}) -> Estimator {
   claim result.epoch == 0 and result.options == options
@@ -153,6 +156,15 @@ pub fn Estimator.to_local(self, remote: Int) -> Interval? fails OutOfRange {
       }
   }
 
+  // There's an answer unless some line puts the reading beyond an Int.
+  claim if succeeds {
+    (result is none) == any line: Line {
+      @considers(line)
+        and not (line.is_over(remote, Int.min_value())
+          and line.is_under(remote + @options.remote_tick, Int.max_value()))
+    }
+  }
+
   reading = checked(remote)
   interval(try @region.lowest_at(reading), try @region.highest_at(reading + @options.remote_tick))
 }
@@ -178,6 +190,14 @@ pub fn Estimator.offset_at(self, remote: Int) -> Interval? fails OutOfRange {
       and any line: Line {
         @considers(line) and not line.is_under(remote, remote + offset.high - 1)
       }
+  }
+
+  claim if succeeds {
+    (result is none) == any line: Line {
+      @considers(line)
+        and not (line.is_over(remote, remote + Int.min_value())
+          and line.is_under(remote, remote + Int.max_value()))
+    }
   }
 
   time = checked(remote)

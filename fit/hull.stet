@@ -184,6 +184,8 @@ pub fn Hull.highest_at(self, x: Coordinate, slopes: SlopeRange) -> i128? {
     }
   }
 
+  claim if result is none { @is_open_at(x, slopes) }
+
   if @points.is_empty() { return none }
   next = @count_left_of(x)
   at = min(next, @points.size - 1)
@@ -237,6 +239,11 @@ pub spec fn Hull.clears(self, line: Line) -> Bool {
 // Whether a line clears the hull, and goes through one of its points.
 pub spec fn Hull.is_touched_by(self, line: Line) -> Bool {
   @clears(line) and any point in @points { line.is_over(point.x, point.y) }
+}
+
+// Whether the hull is empty, or x is past its end and a line can be as steep as it likes.
+pub spec fn Hull.is_open_at(self, x: Int, slopes: SlopeRange) -> Bool {
+  @points.size == 0 or (slopes.high is none and @points[@points.size - 1].x < x)
 }
 
 // Whether a point would be a corner in place of points[from..to], and leave no use for them.

@@ -3,7 +3,7 @@
 import cost
 import ./geometry { Coordinate, Line, Point, SlopeRange }
 import ./hull { Hull }
-import ./lemmas { ends_suffice, is_trimmed, resting }
+import ./lemmas { ends_suffice, is_trimmed, resting, rests_on }
 
 // A floor is a ceiling once it's mirrored, so one kind of hull does for both. Both hulls are kept
 // trimmed to the slopes, and each of those slopes has a line that passes between the hulls.
@@ -113,6 +113,12 @@ pub fn Region.highest_at(self, x: Coordinate) -> i128? {
     touching_is_enough(@ceilings, @mirrored_floors, @slopes)
   }
 
+  claim if @is_consistent() and result is none {
+    any line: Line { @has(line) and not line.is_under(x, huge()) }
+  } by {
+    open_is_unlimited(@ceilings, @mirrored_floors, @slopes, x)
+  }
+
   @ceilings.highest_at(x, @slopes)
 }
 
@@ -126,6 +132,12 @@ pub fn Region.lowest_at(self, x: Coordinate) -> i128? {
     any line: Line { @has(line) and not line.is_over(x, y + 1) }
   } by {
     touching_is_enough(@mirrored_floors, @ceilings, @slopes)
+  }
+
+  claim if @is_consistent() and result is none {
+    any line: Line { @has(line) and not line.is_over(x, -huge()) }
+  } by {
+    open_is_unlimited(@mirrored_floors, @ceilings, @slopes, -x)
   }
 
   -(try @mirrored_floors.highest_at(-x, @slopes))
@@ -168,6 +180,31 @@ proof fn touching_is_enough(own: Hull, opposite: Hull, slopes: SlopeRange) {
   }
 }
 
+// This is more than the sum of any two Ints.
+pub spec fn huge() -> Int { 1 << 64 }
+
+// Where a hull is open, it doesn't keep the lines down.
+proof fn open_is_unlimited(own: Hull, opposite: Hull, slopes: SlopeRange, x: Coordinate) {
+  require are_consistent(own, opposite, slopes) or are_consistent(opposite, own, slopes)
+  require own.is_open_at(x, slopes)
+  claim any line: Line {
+    is_between(line, own, opposite, slopes) and not line.is_under(x, huge())
+  }
+
+  if own.points.size == 0 {
+    flattest = slopes.low.through(Point { x: 0, y: 0 })
+    lowest = resting(flattest, opposite.points.items()).mirrored()
+    raised = Line { ..lowest, base: max(lowest.base, huge() * lowest.run - lowest.rise * x + 1) }
+    prove is_between(raised, own, opposite, slopes) and not raised.is_under(x, huge())
+  } else {
+    last = own.points[own.points.size - 1]
+    steep = Line { rise: 2 * huge(), run: 1, base: last.y - 2 * huge() * last.x }
+    rests_on(steep, own.points.items(), own.points.size - 1)
+    touching_is_enough(own, opposite, slopes)
+    prove is_between(steep, own, opposite, slopes) and not steep.is_under(x, huge())
+  }
+}
+
 // Every slope in range is that of some line.
 proof fn Region.has_a_parallel(self, to: Line) {
   require @is_consistent(), @slopes.allows(to)
@@ -193,7 +230,7 @@ pub proof fn Region.reaches_its_slopes(self) {
       @has(line) and line.rise == high.rise and line.run == high.run
     }
   } else {
-    any line: Line { @has(line) and line.rise == 1 << 64 and line.run == 1 }
+    any line: Line { @has(line) and line.rise == huge() and line.run == 1 }
   }
 
   origin = Point { x: 0, y: 0 }
@@ -201,6 +238,6 @@ pub proof fn Region.reaches_its_slopes(self) {
   if @slopes.high is some(high) {
     @has_a_parallel(high.through(origin))
   } else {
-    @has_a_parallel(Line { rise: 1 << 64, run: 1, base: 0 })
+    @has_a_parallel(Line { rise: huge(), run: 1, base: 0 })
   }
 }
