@@ -68,7 +68,7 @@ pub type Estimator {
   // The number of jumps that have been noticed.
   pub readonly epoch: Int,
 }
-  claim @region.is_consistent()
+  claim @region.is_consistent() and @region.needs_every_point()
   claim every line: Line {
     if @considers(line) { @options.permits(line) }
   }

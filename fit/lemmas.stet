@@ -195,3 +195,87 @@ pub spec fn resting(line: Line, points: [Point]) -> Line {
   others = resting(line, points[..points.size - 1])
   if points.size > 1 and others.base < base { others } else { Line { ..line, base } }
 }
+
+// Whether a line is strictly over points[at], and under all the others.
+pub spec fn is_over_only(line: Line, points: [Point], at: Int) -> Bool {
+  every i, point in points { line.is_under(point.x, point.y) == (i != at) }
+}
+
+// A line through a point of a trimmed hull, whose slope is in range and strictly between those of
+// the point's edges.
+spec fn tangent(points: [Point], slopes: SlopeRange, at: Int) -> Line {
+  require is_convex(points), is_trimmed(points, slopes), slopes.is_ordered(), 0 <= at < points.size
+
+  point = points[at]
+  if at == 0 { return slopes.low.through(point) }
+  if at < points.size - 1 {
+    return slope_between(points[at - 1], points[at + 1]).through(point)
+  }
+
+  if slopes.high is some(high) { return high.through(point) }
+  Line { rise: 4 * max_coordinate, run: 1, base: point.y - 4 * max_coordinate * point.x }
+}
+
+proof fn tangent_is_in_range(points: [Point], slopes: SlopeRange, at: Int) {
+  require is_convex(points), is_trimmed(points, slopes), slopes.is_ordered(), 0 <= at < points.size
+  claim slopes.allows(tangent(points, slopes, at))
+
+  if 0 < at < points.size - 1 {
+    line = tangent(points, slopes, at)
+    prove line.is_at_least(edge_of(points, at - 1)) and line.is_at_most(edge_of(points, at))
+    edges_steepen(line, points, 0, at - 1)
+    edges_steepen(line, points, at, points.size - 2)
+    slopes_chain(line, slopes.low, edge_of(points, 0))
+    if slopes.high is some(high) { slopes_chain(line, edge_of(points, points.size - 2), high) }
+  }
+}
+
+// A line that's over a point, and strictly under its neighbor, is strictly under those further on.
+proof fn falls_away(line: Line, points: [Point], at: Int, other: Int) {
+  require is_convex(points),
+    line.run > 0,
+    0 <= at < points.size,
+    0 <= other < points.size,
+    other != at
+  require line.is_over(points[at].x, points[at].y)
+  require at == 0 or not line.is_over(points[at - 1].x, points[at - 1].y)
+  require at == points.size - 1 or not line.is_over(points[at + 1].x, points[at + 1].y)
+  claim not line.is_over(points[other].x, points[other].y)
+
+  if other < at - 1 {
+    any_three(points, other, at - 1, at)
+    over_corner(line, points[other], points[at - 1], points[at])
+  } else if other > at + 1 {
+    any_three(points, at, at + 1, other)
+    over_corner(line, points[at], points[at + 1], points[other])
+  }
+}
+
+// A line that's over both ends of a corner is over its middle.
+proof fn over_corner(line: Line, left: Point, middle: Point, right: Point) {
+  require line.run > 0, left.x < middle.x < right.x, is_corner(left, middle, right)
+  claim if line.is_over(left.x, left.y) and line.is_over(right.x, right.y) {
+    line.is_over(middle.x, middle.y)
+  } by {
+    under_edge(line.mirrored(), right.mirrored(), left.mirrored(), -middle.x, -middle.y)
+  }
+}
+
+// The tangent at a point, raised by too little to reach any other.
+pub spec fn lifted_over(points: [Point], slopes: SlopeRange, at: Int) -> Line {
+  require is_convex(points), is_trimmed(points, slopes), slopes.is_ordered(), 0 <= at < points.size
+  claim slopes.allows(result) and is_over_only(result, points, at)
+
+  line = tangent(points, slopes, at)
+  proof tangent_is_in_range(points, slopes, at)
+  prove line.rise * points[at].x + line.base == points[at].y * line.run
+  prove at == 0 or not line.is_over(points[at - 1].x, points[at - 1].y)
+  prove at == points.size - 1 or not line.is_over(points[at + 1].x, points[at + 1].y)
+  prove every other in 0..points.size {
+    if other != at { not line.is_over(points[other].x, points[other].y) }
+  } by {
+    falls_away(line, points, at, other)
+  }
+
+  Line { ..line, base: line.base + 1 }
+}

@@ -3,7 +3,7 @@
 import cost
 import ./geometry { Coordinate, Line, Point, SlopeRange }
 import ./hull { Hull }
-import ./lemmas { ends_suffice, is_trimmed, resting, rests_on }
+import ./lemmas { ends_suffice, is_trimmed, is_over_only, lifted_over, resting, rests_on }
 
 // A floor is a ceiling once it's mirrored, so one kind of hull does for both. Both hulls are kept
 // trimmed to the slopes, and each of those slopes has a line that passes between the hulls.
@@ -153,6 +153,22 @@ spec fn is_between(line: Line, own: Hull, opposite: Hull, slopes: SlopeRange) ->
   slopes.allows(line) and own.clears(line) and opposite.clears(line.mirrored())
 }
 
+// Whether each point rules out a line that the slopes and all the other points would allow.
+pub spec fn Region.needs_every_point(self) -> Bool {
+  needs_all_of(@ceilings, @mirrored_floors, @slopes)
+    and needs_all_of(@mirrored_floors, @ceilings, @slopes)
+}
+
+spec fn needs_all_of(own: Hull, opposite: Hull, slopes: SlopeRange) -> Bool {
+  every at in 0..own.points.size {
+    any line: Line {
+      slopes.allows(line)
+        and opposite.clears(line.mirrored())
+        and is_over_only(line, own.points.items(), at)
+    }
+  }
+}
+
 pub spec fn Region.is_consistent(self) -> Bool {
   are_consistent(@ceilings, @mirrored_floors, @slopes)
 }
@@ -239,5 +255,33 @@ pub proof fn Region.reaches_its_slopes(self) {
     @has_a_parallel(high.through(origin))
   } else {
     @has_a_parallel(Line { rise: huge(), run: 1, base: 0 })
+  }
+}
+
+pub proof fn Region.keeps_no_spare_point(self) {
+  about @needs_every_point()
+
+  require @is_consistent()
+
+  claim @needs_every_point()
+
+  hull_has_no_spare_point(@ceilings, @mirrored_floors, @slopes)
+  hull_has_no_spare_point(@mirrored_floors, @ceilings, @slopes)
+}
+
+proof fn hull_has_no_spare_point(own: Hull, opposite: Hull, slopes: SlopeRange) {
+  require are_consistent(own, opposite, slopes) or are_consistent(opposite, own, slopes)
+  claim needs_all_of(own, opposite, slopes)
+
+  prove every at in 0..own.points.size {
+    any line: Line {
+      slopes.allows(line)
+        and opposite.clears(line.mirrored())
+        and is_over_only(line, own.points.items(), at)
+    }
+  } by {
+    line = lifted_over(own.points.items(), slopes, at)
+    prove slopes.allows(line.mirrored()) and not own.clears(line)
+    prove opposite.clears(line.mirrored())
   }
 }
