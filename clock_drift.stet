@@ -83,6 +83,11 @@ pub fn Estimator.new(options: Options = Options {}) -> Estimator {
 // Takes in a round trip, and says whether it showed that a clock has jumped. Exchanges of one epoch
 // may come in any order.
 pub fn Estimator.add(edit self, exchange: Exchange) -> Outcome fails OutOfRange {
+  // A new epoch keeps the request if that showed the jump, and doesn't contradict the reply.
+  spec keeps_request = not (old self).explains_request(exchange) and any line: Line {
+    (old @options).permits(line) and exchange.fits(line, old @options)
+  }
+
   claim terminates
   claim cost.steps() <= 1000 + 50 * (old self).point_count()
   claim succeeds == exchange.is_in_range()
@@ -105,12 +110,15 @@ pub fn Estimator.add(edit self, exchange: Exchange) -> Outcome fails OutOfRange 
 
   // A new epoch's lines are limited by nothing but this exchange, or its reply.
   claim if succeeds and result == :new_epoch {
-    (every line: Line {
-      @considers(line) == (@options.permits(line) and exchange.fits(line, @options))
-    })
-      or every line: Line {
-        @considers(line) == (@options.permits(line) and exchange.reply_fits(line, @options))
-      }
+    every line: Line {
+      @considers(line)
+        == (@options.permits(line)
+          and if keeps_request {
+            exchange.fits(line, @options)
+          } else {
+            exchange.reply_fits(line, @options)
+          })
+    }
   }
 
   local_sent = checked(exchange.local_sent)
@@ -289,17 +297,17 @@ fn Options.slopes(self) -> SlopeRange {
 
 // The region that an epoch begins with. It leaves out a request that contradicts the reply.
 fn first_region(slopes: SlopeRange, request: Point?, reply: Point) -> Region {
-  claim if slopes.is_ordered() { result.is_consistent() }
+  proved require slopes.is_ordered()
+  claim result.is_consistent()
   claim cost.steps() <= 500
-  claim (every line: Line {
-    result.has(line) == (slopes.allows(line) and line.is_under(reply.x, reply.y))
-  })
-    or request is some(floor) and every line: Line {
-      result.has(line)
-        == (slopes.allows(line)
-          and line.is_under(reply.x, reply.y)
-          and line.is_over(floor.x, floor.y))
-    }
+  claim every line: Line {
+    result.has(line)
+      == (slopes.allows(line)
+        and line.is_under(reply.x, reply.y)
+        and if request is some(floor) and can_meet_both(slopes, floor, reply) {
+          line.is_over(floor.x, floor.y)
+        })
+  }
 
   var region = region_under(slopes, reply)
   if request is some(floor) and not region.add_floor(floor) { return region_under(slopes, reply) }
@@ -329,6 +337,11 @@ pub spec fn Exchange.is_in_range(self) -> Bool {
 // Whether a line is among those that the answers have to cover.
 pub spec fn Estimator.considers(self, line: Line) -> Bool { @region.has(line) }
 
+// Whether the exchange's request, taken by itself, fits some line of this epoch.
+pub spec fn Estimator.explains_request(self, exchange: Exchange) -> Bool {
+  any line: Line { @considers(line) and exchange.request_fits(line, @options) }
+}
+
 pub spec fn Rate.is_rate_of(self, line: Line) -> Bool { @local * line.run == line.rise * @remote }
 
 pub spec fn drifts_at_least(line: Line, ppb: Int) -> Bool {
@@ -352,10 +365,20 @@ pub spec fn Options.permits(self, line: Line) -> Bool {
 pub spec fn Exchange.fits(self, line: Line, options: Options) -> Bool {
   @local_sent <= @local_received
     and @remote_received <= @remote_sent
-    and line.is_over(@remote_received + options.remote_tick, @local_sent)
+    and @request_fits(line, options)
     and @reply_fits(line, options)
+}
+
+pub spec fn Exchange.request_fits(self, line: Line, options: Options) -> Bool {
+  line.is_over(@remote_received + options.remote_tick, @local_sent)
 }
 
 pub spec fn Exchange.reply_fits(self, line: Line, options: Options) -> Bool {
   line.is_under(@remote_sent, @local_received + options.local_tick)
+}
+
+spec fn can_meet_both(slopes: SlopeRange, floor: Point, ceiling: Point) -> Bool {
+  any line: Line {
+    slopes.allows(line) and line.is_over(floor.x, floor.y) and line.is_under(ceiling.x, ceiling.y)
+  }
 }

@@ -39,6 +39,12 @@ pub fn Region.add_floor(edit self, point: Point) -> Bool {
     (result and @has(line)) == ((old self).has(line) and line.is_over(point.x, point.y))
   }
 
+  claim if result and (old self).is_consistent() {
+    any line: Line { @has(line) }
+  } by {
+    @reaches_its_slopes()
+  }
+
   add_point(edit @mirrored_floors, edit @ceilings, edit @slopes, point.mirrored())
 }
 
