@@ -93,6 +93,127 @@ pub fn steady_after_a_split_exchange(
   ask(estimator, remote)
 }
 
+// The rest promise an answer. They're about exchanges that go into one epoch, from any clocks.
+
+// A reading from between a request's arrival and a reply's departure is always converted, to a time
+// between that request's departure and that reply's arrival. It has an offset too.
+pub fn between_two_messages(
+  before: Estimator,
+  exchanges: [Exchange],
+  first: Exchange,
+  last: Exchange,
+  remote: Int,
+) -> Answers {
+  spec options = before.options
+
+  proved require exchanges.has(first) and exchanges.has(last)
+  proved require first.remote_received + options.remote_tick <= remote
+  proved require remote + options.remote_tick <= last.remote_sent
+  claim succeeds == are_in_range(exchanges)
+  claim if succeeds and result.epoch == before.epoch { result.offset is not none }
+  claim if succeeds and result.epoch == before.epoch { result.local is not none }
+  claim if succeeds and result.epoch == before.epoch and result.local is some(local) {
+    first.local_sent <= local.low and local.high <= last.local_received + options.local_tick
+  }
+
+  var estimator = copy before
+  add_all(edit estimator, exchanges)
+  prove every line: Line {
+    if estimator.epoch == before.epoch and estimator.considers(line) {
+      line.is_over(remote, first.local_sent)
+        and line.is_under(remote + options.remote_tick, last.local_received + options.local_tick)
+        and line.is_over(remote, remote + Int.min_value())
+        and line.is_under(remote, remote + Int.max_value())
+        and line.is_over(remote, Int.min_value())
+        and line.is_under(remote + options.remote_tick, Int.max_value())
+        and line.run > 0
+    }
+  } by {
+    prove first.fits(line, options) and last.fits(line, options) and options.permits(line)
+    arrival = first.remote_received + options.remote_tick
+    latest = last.local_received + options.local_tick
+    rises(line, arrival, first.local_sent, remote, first.local_sent)
+    rises(line, arrival, first.local_sent, remote, remote + Int.min_value())
+    rises(line, arrival, first.local_sent, remote, Int.min_value())
+    rises(line, remote + options.remote_tick, latest, last.remote_sent, latest)
+    rises(line, remote + options.remote_tick, Int.max_value(), last.remote_sent, latest)
+    rises(line, remote, remote + Int.max_value(), last.remote_sent, latest)
+  }
+
+  ask(estimator, remote)
+}
+
+// A request and a later reply give a drift, unless they'd allow a rate of over 9 billion.
+pub fn drift_from_two_messages(
+  before: Estimator,
+  exchanges: [Exchange],
+  first: Exchange,
+  last: Exchange,
+) -> Answers {
+  spec shortest_remote = last.remote_sent - first.remote_received - before.options.remote_tick
+  spec longest_local = last.local_received + before.options.local_tick - first.local_sent
+
+  proved require exchanges.has(first) and exchanges.has(last)
+  proved require shortest_remote > 0 and longest_local <= 9_000_000_000 * shortest_remote
+  claim succeeds == are_in_range(exchanges)
+  claim if succeeds and result.epoch == before.epoch {
+    result.drift is not none and result.rates.high is not none
+  }
+
+  var estimator = copy before
+  add_all(edit estimator, exchanges)
+  prove every line: Line {
+    if estimator.epoch == before.epoch and estimator.considers(line) {
+      0 <= line.rise <= 9_000_000_000 * line.run
+    }
+  } by {
+    prove line.rise * shortest_remote <= longest_local * line.run
+    mul_monotonic(longest_local, 9_000_000_000 * shortest_remote, line.run)
+  }
+
+  ask(estimator, 0)
+}
+
+// With a limit on drift, one exchange gives a drift, and converts any reading within 10^18 of it.
+pub fn with_a_drift_limit(
+  before: Estimator,
+  exchanges: [Exchange],
+  exchange: Exchange,
+  remote: Int,
+) -> Answers {
+  spec near = 1_000_000_000_000_000_000
+
+  proved require before.options.max_drift_ppm is not none and exchanges.has(exchange)
+  proved require exchange.remote_received - near <= remote <= exchange.remote_sent + near
+  claim succeeds == (are_in_range(exchanges) and clock_drift.is_in_range(remote))
+  claim if succeeds and result.epoch == before.epoch {
+    result.local is not none and result.drift is not none
+  }
+
+  var estimator = copy before
+  add_all(edit estimator, exchanges)
+  prove every line: Line {
+    if estimator.epoch == before.epoch and estimator.considers(line) {
+      line.is_over(remote, -7 * near)
+        and line.is_under(remote + before.options.remote_tick, 7 * near)
+    }
+  } by {
+    prove 0 <= line.rise <= 2 * line.run and exchange.fits(line, before.options)
+    mul_monotonic(
+      exchange.remote_received + before.options.remote_tick - remote,
+      11 * near / 10,
+      line.rise,
+    )
+    mul_monotonic(
+      remote + before.options.remote_tick - exchange.remote_sent,
+      11 * near / 10,
+      line.rise,
+    )
+  }
+
+  ask(estimator, remote)
+}
+
 fn add_all(edit estimator: Estimator, exchanges: [Exchange]) {
   spec before = old estimator
 
@@ -126,7 +247,13 @@ spec fn follows(before: Estimator, exchanges: [Exchange], after: Estimator) -> B
 
 fn ask(estimator: Estimator, remote: Int) -> Answers {
   claim succeeds == clock_drift.is_in_range(remote)
-  claim if succeeds { result.epoch == estimator.epoch }
+  claim if succeeds {
+    result.epoch == estimator.epoch
+      and result.local == estimator.to_local(remote)
+      and result.offset == estimator.offset_at(remote)
+      and result.drift == estimator.drift_ppb()
+  }
+
   claim if succeeds {
     every clocks: Clocks {
       if clocks.parts > 0 and estimator.considers(clocks.line) {
@@ -264,4 +391,12 @@ proof fn line_is_within(clocks: Clocks, from: Int, to: Int, low: Int, high: Int)
     mul_monotonic(from * clocks.parts, now.count, rise)
     mul_monotonic(now.count, to * clocks.parts, rise)
   }
+}
+
+// What a rising line does at one point settles what it does at another that's to the right and
+// lower.
+proof fn rises(line: Line, left: Int, upper: Int, right: Int, lower: Int) {
+  require line.run > 0, line.rise >= 0, left <= right, lower <= upper
+  claim if line.is_over(left, upper) { line.is_over(right, lower) }
+  claim if line.is_under(right, lower) { line.is_under(left, upper) }
 }
