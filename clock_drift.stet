@@ -88,6 +88,7 @@ pub fn Estimator.add(edit self, exchange: Exchange) -> Outcome fails OutOfRange 
     (old @options).permits(line) and exchange.fits(line, old @options)
   }
 
+  claim never panics except [too_many_epochs]
   claim terminates
   claim cost.steps() <= 1000 + 50 * (old self).point_count()
   claim succeeds == exchange.is_in_range()
@@ -138,7 +139,7 @@ pub fn Estimator.add(edit self, exchange: Exchange) -> Outcome fails OutOfRange 
   // showed the jump.
   kept_request = if ran_forward and not request_fits { some(request) } else { none }
   @region = first_region(@options.slopes(), kept_request, reply)
-  @epoch += 1
+  @epoch = @epoch.checked_add(1) else too_many_epochs()
   :new_epoch
 }
 
@@ -279,6 +280,9 @@ pub fn Estimator.point_count(self) -> Int { @region.point_count() }
 fn checked(timestamp: Int) -> Timestamp {
   Timestamp.of(timestamp) else fail OutOfRange { timestamp }
 }
+
+// At a billion jumps a second, this would take nearly 300 years.
+fn too_many_epochs() -> never { panic("the count of epochs doesn't fit in an Int") }
 
 fn rate_of(slope: Slope) -> Rate { Rate { local: slope.rise, remote: slope.run } }
 
