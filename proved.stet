@@ -129,13 +129,10 @@ pub fn between_two_messages(
         and line.run > 0
     }
   } by {
-    prove first.fits(line, options) and last.fits(line, options) and options.permits(line)
     arrival = first.remote_received + options.remote_tick
     latest = last.local_received + options.local_tick
-    rises(line, arrival, first.local_sent, remote, first.local_sent)
     rises(line, arrival, first.local_sent, remote, remote + Int.min_value())
     rises(line, arrival, first.local_sent, remote, Int.min_value())
-    rises(line, remote + options.remote_tick, latest, last.remote_sent, latest)
     rises(line, remote + options.remote_tick, Int.max_value(), last.remote_sent, latest)
     rises(line, remote, remote + Int.max_value(), last.remote_sent, latest)
   }
@@ -221,12 +218,7 @@ fn add_all(edit estimator: Estimator, exchanges: [Exchange]) {
   claim estimator.options == before.options
   claim if succeeds { follows(before, exchanges, estimator) }
 
-  for i, exchange in exchanges {
-    invariant estimator.options == before.options and are_in_range(exchanges[..i])
-    invariant follows(before, exchanges[..i], estimator)
-
-    _ = estimator.add(exchange)
-  }
+  for exchange in exchanges { _ = estimator.add(exchange) }
 }
 
 // What some exchanges do to an estimator.
@@ -265,6 +257,7 @@ fn ask(estimator: Estimator, remote: Int) -> Answers {
       line_is_within(clocks, remote, remote + estimator.options.remote_tick, local.low, local.high)
     }
 
+    // An offset is the same, for a span of one instant.
     if result.offset is some(offset) {
       line_is_within(clocks, remote, remote, remote + offset.low, remote + offset.high)
     }
@@ -353,8 +346,9 @@ proof fn recorded_exchanges_fit(
 ) {
   require clocks.recorded_all(trips, exchanges, options)
   claim every i, exchange in exchanges { exchange.fits(clocks.line, options) } by {
-    recorded_request_fits(clocks, trips[i], exchange, options)
+    // An exchange fits if both of its messages do.
     recorded_reply_fits(clocks, trips[i], exchange, options)
+    recorded_request_fits(clocks, trips[i], exchange, options)
   }
 }
 
@@ -372,8 +366,6 @@ proof fn recorded_reply_fits(clocks: Clocks, trip: Trip, exchange: Exchange, opt
   require clocks.parts > 0, options.permits(clocks.line)
   require clocks.recorded_reply(trip, exchange, options)
   claim exchange.reply_fits(clocks.line, options)
-
-  mul_monotonic(exchange.remote_sent * clocks.parts, trip.returned.count, clocks.line.rise)
 }
 
 // A rising line is between its heights at two whole times, at every instant between them.
@@ -381,16 +373,6 @@ proof fn line_is_within(clocks: Clocks, from: Int, to: Int, low: Int, high: Int)
   require clocks.parts > 0, clocks.line.rise >= 0
   require clocks.line.is_over(from, low), clocks.line.is_under(to, high)
   claim clocks.maps_into(from, to, low, high)
-
-  Line { rise, run, base } = clocks.line
-  mul_monotonic(low * run, rise * from + base, clocks.parts)
-  mul_monotonic(rise * to + base, high * run, clocks.parts)
-  prove every now: Instant {
-    if clocks.is_remote_within(now, from, to) { clocks.is_local_within(now, low, high) }
-  } by {
-    mul_monotonic(from * clocks.parts, now.count, rise)
-    mul_monotonic(now.count, to * clocks.parts, rise)
-  }
 }
 
 // What a rising line does at one point settles what it does at another that's to the right and

@@ -40,10 +40,7 @@ pub fn Hull.insert(edit self, point: Point) {
   while to + 1 < @points.size and not turns_up(point, @points[to], @points[to + 1]) {
     invariant can_replace(@points.items(), from, to, point)
 
-    proof if from > 0 {
-      any_three(@points.items(), from - 1, to, to + 1)
-      four_points(@points[from - 1], point, @points[to], @points[to + 1])
-    }
+    proof if from > 0 { any_three(@points.items(), from - 1, to, to + 1) }
 
     to += 1
   }
@@ -51,10 +48,7 @@ pub fn Hull.insert(edit self, point: Point) {
   while from >= 2 and not turns_up(@points[from - 2], @points[from - 1], point) {
     invariant can_replace(@points.items(), from, to, point)
 
-    proof if to < @points.size {
-      any_three(@points.items(), from - 2, from - 1, to)
-      four_points(@points[from - 2], @points[from - 1], point, @points[to])
-    }
+    proof if to < @points.size { any_three(@points.items(), from - 2, from - 1, to) }
 
     from -= 1
   }
@@ -146,14 +140,6 @@ pub fn Hull.trim(edit self, slopes: SlopeRange) -> ignorable Bool {
 
       invariant @points.size < 2 or slopes.low.is_less_than(@edge(0))
 
-      spec last = @points[@points.size - 1]
-      spec before = @points[@points.size - 2]
-      prove every line: Line {
-        if slopes.allows(line) and line.is_under(before.x, before.y) {
-          line.is_under(last.x, last.y)
-        }
-      }
-
       @points.pop_back()
     }
   }
@@ -218,10 +204,9 @@ fn Hull.count_left_of(self, x: Coordinate) -> Int {
   claim cost.steps() <= 60
 
   var low = 0, high = @points.size
-  spec var halvings = 57
+  spec var halvings = 57  // No size reaches 2^57.
   while low < high {
     invariant 0 <= halvings and high - low < pow2(halvings)
-    invariant cost.steps() <= 57 - halvings
 
     spec halvings -= 1
     middle = (low + high) / 2

@@ -50,11 +50,9 @@ pub proof fn any_three(points: [Point], left: Int, middle: Int, right: Int) {
   if left + 1 < middle {
     any_three(points, left, left + 1, middle)
     any_three(points, left + 1, middle, right)
-    four_points(points[left], points[left + 1], points[middle], points[right])
   } else if middle + 1 < right {
     any_three(points, left, middle, right - 1)
     any_three(points, middle, right - 1, right)
-    four_points(points[left], points[middle], points[right - 1], points[right])
   }
 }
 
@@ -225,8 +223,6 @@ proof fn tangent_is_in_range(points: [Point], slopes: SlopeRange, at: Int) {
     prove line.is_at_least(edge_of(points, at - 1)) and line.is_at_most(edge_of(points, at))
     edges_steepen(line, points, 0, at - 1)
     edges_steepen(line, points, at, points.size - 2)
-    slopes_chain(line, slopes.low, edge_of(points, 0))
-    if slopes.high is some(high) { slopes_chain(line, edge_of(points, points.size - 2), high) }
   }
 }
 

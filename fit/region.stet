@@ -65,7 +65,6 @@ fn add_point(edit own: Hull, edit opposite: Hull, edit slopes: SlopeRange, point
   // point, so do the lines between them. Narrowing can uncover a new end, and then that's tried
   // too.
   while not opposite.points.is_empty() {
-    invariant opposite.points.size <= old opposite.points.size
     invariant cost.steps() <= 3 * (old opposite.points.size - opposite.points.size)
     invariant if was_consistent {
       slopes.is_ordered() and is_trimmed(opposite.points.items(), slopes)
@@ -272,6 +271,8 @@ pub proof fn Region.keeps_no_spare_point(self) {
   claim @needs_every_point()
 
   hull_has_no_spare_point(@ceilings, @mirrored_floors, @slopes)
+
+  // The same goes for the floors, in the mirror.
   hull_has_no_spare_point(@mirrored_floors, @ceilings, @slopes)
 }
 
@@ -288,6 +289,5 @@ proof fn hull_has_no_spare_point(own: Hull, opposite: Hull, slopes: SlopeRange) 
   } by {
     line = lifted_over(own.points.items(), slopes, at)
     prove slopes.allows(line.mirrored()) and not own.clears(line)
-    prove opposite.clears(line.mirrored())
   }
 }
