@@ -80,6 +80,15 @@ pub fn steady_after_a_split_exchange(
   proved require old_clocks.recorded_request(split_trip, split, before.options)
   proved require clocks.recorded_reply(split_trip, split, before.options)
   proved require clocks.recorded_all(trips, exchanges, before.options)
+  claim if split.is_in_range() and are_in_range(exchanges) and clock_drift.is_in_range(remote) {
+    succeeds
+  }
+
+  claim if succeeds {
+    (result is none)
+      == any line: Line { before.considers(line) and split.fits(line, before.options) }
+  }
+
   claim if succeeds and result is some(answers) {
     answers.epoch == before.epoch + 1 and clocks.are_within(answers, remote, before.options)
   }
