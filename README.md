@@ -55,16 +55,33 @@ Each request is a point that the line from remote to local time is on or over, a
 At worst, delays that follow a smooth curve keep every point. Calls then take logarithmic time (amortized for `add`), except that adding an exchange out of order takes linear time.
 
 ## What's proved
-A line here has any rational rate and offset.
-- If both clocks run steadily, within the options that you gave, no jump is reported and the true local time is in any interval that `to_local` returns (proved.stet). The offsets, rates and drift that are returned cover every line that fits.
+A line here has any rational rate and offset. The promises about a whole run are in proved.stet, and the rest are in clock_drift.stet.
+
+**The truth is in every range.** "Steady" means within the options that you gave, and "the truth" is the true local time, offset, rate and drift.
+- If both clocks run steadily from the start, no jump is reported, and every range holds the truth.
+- Whatever came before, exchanges from steady clocks begin at most one more epoch. From then on, every range holds the truth again. That's also so if the jump came during the exchange that reveals it, provided that the clocks were steady before and the epoch still allowed their line.
+- Nothing is promised between a jump and the exchange that reveals it, or if you add an exchange from before the jump after that one.
+
+**You get an answer.**
+- A time, an offset or a drift is none exactly when some line that fits takes it beyond an Int.
+- A reading from between one request's arrival and a reply's departure in the same epoch, with a tick to spare at each end, has an offset. It converts to a time between that request's departure and a tick after that reply's arrival.
+- A request and a later reply give a drift, unless they'd allow a rate of over 9 billion.
+- With `max_drift_ppm`, one whole exchange gives a drift, and converts any reading within 10^18 of it.
+
+**The ranges are as narrow as they can be.**
 - Dropping points loses nothing. An exchange rules out exactly the lines that contradict it.
-- A new epoch begins exactly when no line is left, or a clock ran backward within the exchange. Its lines are then limited by that exchange or its reply, and by nothing older.
-- Neither end of an interval from `to_local` or `offset_at` could be moved in by 1.
-- No timestamp can overflow the arithmetic or cause a panic. One that's out of range is refused, and changes nothing. The only sum that is checked at run time is the count of epochs.
+- Neither end of a time, an offset or a drift could be moved in by 1. Each end of `rates` is the rate of a line that fits, and `high` is only none if some line is steeper than any Int.
+- Each point that's kept rules out a line that the rates and all the other points would allow.
+
+**Epochs.** A new one begins exactly when no line is left, or a clock ran backward within the exchange. Its lines are then limited by that exchange's reply, and by nothing older. They're also limited by its request, exactly when that fitted no old line and the exchange fits some line by itself.
+
+**No timestamp can overflow the arithmetic or cause a panic.** One that's out of range is refused, and changes nothing.
+
+**Cost,** in Stet's steps, which are roughly the iterations of loops. `to_local` and `offset_at` take at most 120, however many points are kept, and `rates` and `drift_ppb` at most 10. An `add` is at worst linear in the number of points.
+
+## What's checked at run time
+An option outside its range panics. So would a count of epochs that didn't fit in an Int.
 
 ## What's only tested
-These are compared with a model that keeps every message:
-- An interval is none only for the reasons above.
-- `rates` and `drift_ppb` are as narrow as they can be.
-- No point is kept that doesn't limit a line.
-- A new epoch keeps the request in just the cases above.
+- Adding exchanges in order takes amortized logarithmic time. test/large_hulls.stet gives a million of them a limit on CPU time that linear calls would be far over. It wouldn't notice a small slowdown, and the times in nanoseconds above are only measured.
+- `point_count` is the number of points that are kept. That's compared, along with every other answer, with a model that keeps every message.
