@@ -77,11 +77,9 @@ A line here has any rational rate and offset. The promises about a whole run are
 
 **No timestamp can overflow the arithmetic or cause a panic.** One that's out of range is refused, and changes nothing.
 
-**Cost,** in Stet's steps, which are roughly the iterations of loops. `to_local` and `offset_at` take at most 120, however many points are kept, and `rates` and `drift_ppb` at most 10. An `add` is at worst linear in the number of points.
-
 ## What's checked at run time
 An option outside its range panics. So would a count of epochs that didn't fit in an Int.
 
 ## What's only tested
-- Adding exchanges in order takes amortized logarithmic time. test/large_hulls.stet gives a million of them a limit on CPU time that linear calls would be far over. It wouldn't notice a small slowdown, and the times in nanoseconds above are only measured.
+- The costs. test/large_hulls.stet keeps two million points, and limits the CPU time of a million queries, a million adds in order, and one add out of order. Calls that became linear, or quadratic for the last, would be far over the limit. It wouldn't notice a small slowdown, and the times in nanoseconds above are only measured.
 - `point_count` is the number of points that are kept. That's compared, along with every other answer, with a model that keeps every message.

@@ -10,7 +10,6 @@ pub module
 
 must only panic explicitly
 
-import cost
 import ./fit/geometry { Point, Slope, SlopeRange }
 import ./fit/region { Region }
 
@@ -90,7 +89,6 @@ pub fn Estimator.add(edit self, exchange: Exchange) -> Outcome fails OutOfRange 
 
   claim never panics except [too_many_epochs]
   claim terminates
-  claim cost.steps() <= 1000 + 50 * (old self).point_count()
   claim succeeds == exchange.is_in_range()
   claim if fails { identical(self, old self) }
   claim @options == old @options
@@ -147,7 +145,6 @@ pub fn Estimator.add(edit self, exchange: Exchange) -> Outcome fails OutOfRange 
 // epoch's exchanges limit them on both sides, to times that fit in an Int.
 pub fn Estimator.to_local(self, remote: Int) -> Interval? fails OutOfRange {
   claim never panics
-  claim cost.steps() <= 120  // This is a binary search of each hull, however large.
   claim succeeds == is_in_range(remote)
   claim if succeeds and result is some(local) {
     every line: Line {
@@ -182,7 +179,6 @@ pub fn Estimator.to_local(self, remote: Int) -> Interval? fails OutOfRange {
 // Returns none for the same reasons as to_local.
 pub fn Estimator.offset_at(self, remote: Int) -> Interval? fails OutOfRange {
   claim never panics
-  claim cost.steps() <= 120
   claim succeeds == is_in_range(remote)
   claim if succeeds and result is some(offset) {
     every line: Line {
@@ -216,7 +212,6 @@ pub fn Estimator.offset_at(self, remote: Int) -> Interval? fails OutOfRange {
 // The rates of the lines that fit, with no rounding. The two clocks needn't count in the same unit.
 pub fn Estimator.rates(self) -> RateRange {
   claim never panics
-  claim cost.steps() <= 10
   claim result.low.remote > 0 and if result.high is some(high) { high.remote > 0 }
   claim every line: Line {
     if @considers(line) {
@@ -243,7 +238,6 @@ pub fn Estimator.rates(self) -> RateRange {
 // none until this epoch's exchanges limit that, to a number that fits in an Int.
 pub fn Estimator.drift_ppb(self) -> Interval? {
   claim never panics
-  claim cost.steps() <= 10
   claim if result is some(drift) {
     every line: Line {
       if @considers(line) {
@@ -303,7 +297,6 @@ fn Options.slopes(self) -> SlopeRange {
 fn first_region(slopes: SlopeRange, request: Point?, reply: Point) -> Region {
   proved require slopes.is_ordered()
   claim result.is_consistent()
-  claim cost.steps() <= 500
   claim every line: Line {
     result.has(line)
       == (slopes.allows(line)

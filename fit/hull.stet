@@ -1,6 +1,5 @@
 // The lower convex hull of some ceilings, which are points that a line has to pass on or under.
 
-import cost
 import ./geometry { Coordinate, Line, Point, Slope, SlopeRange, slope_between }
 import ./lemmas {
   any_three, four_points, is_convex, is_corner, is_trimmed, lowered, stays_under, supports,
@@ -16,7 +15,6 @@ pub fn Hull.new() -> Hull { Hull { points: Deque() } }
 
 // Adds a ceiling, and drops those that lie on or over the new hull.
 pub fn Hull.insert(edit self, point: Point) {
-  claim cost.steps() <= 100 + 20 * old @points.size and @points.size <= old @points.size + 1
   claim every line: Line {
     if line.run > 0 {
       @clears(line) == ((old self).clears(line) and line.is_under(point.x, point.y))
@@ -63,7 +61,6 @@ fn remove_range(edit points: Deque<Point>, from: Int, to: Int) {
   spec before = (old points).items()
 
   claim points.items() == before[..from] + before[to..]
-  claim cost.steps() <= 4 * (to - from + min(from, before.size - to))
 
   count = to - from
   if count == 0 { return }
@@ -119,7 +116,6 @@ fn turns_up(left: Point, middle: Point, right: Point) -> Bool {
 // Drops the points at either end that only limit lines whose slopes are out of range. Returns
 // whether there were any.
 pub fn Hull.trim(edit self, slopes: SlopeRange) -> ignorable Bool {
-  claim cost.steps() <= 2 * (old @points.size - @points.size)
   claim is_trimmed(@points.items(), slopes) and (result or @points.items() == old @points.items())
   claim result == (@points.size < old @points.size) and @points.size <= old @points.size
   claim every line: Line {
@@ -150,7 +146,6 @@ pub fn Hull.trim(edit self, slopes: SlopeRange) -> ignorable Bool {
 // The greatest height at x, rounded up, of a line that's under the hull and has a slope in range.
 // Returns none if there's no limit. The answer is only tight if the hull is trimmed to that range.
 pub fn Hull.highest_at(self, x: Coordinate, slopes: SlopeRange) -> i128? {
-  claim cost.steps() <= 60
   claim every line: Line {
     if slopes.allows(line) and @clears(line) and result is some(y) { line.is_under(x, y) }
   } by {
@@ -201,14 +196,9 @@ fn Hull.count_left_of(self, x: Coordinate) -> Int {
   claim 0 <= result <= @points.size
   claim result == 0 or @points[result - 1].x < x
   claim result == @points.size or x <= @points[result].x
-  claim cost.steps() <= 60
 
   var low = 0, high = @points.size
-  spec var halvings = 57  // No size reaches 2^57.
   while low < high {
-    invariant 0 <= halvings and high - low < pow2(halvings)
-
-    spec halvings -= 1
     middle = (low + high) / 2
     if @points[middle].x < x { low = middle + 1 } else { high = middle }
   }

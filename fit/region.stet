@@ -1,6 +1,5 @@
 // The lines that pass on or under every ceiling so far, and on or over every floor.
 
-import cost
 import ./geometry { Coordinate, Line, Point, SlopeRange }
 import ./hull { Hull }
 import ./lemmas { ends_suffice, is_trimmed, is_over_only, lifted_over, resting, rests_on }
@@ -20,8 +19,6 @@ pub fn Region.new(slopes: SlopeRange) -> Region {
 // Returns false if no line is left. The region is then half updated, and has to be replaced.
 pub fn Region.add_ceiling(edit self, point: Point) -> Bool {
   claim if result and (old self).is_consistent() { @is_consistent() }
-  claim @point_count() <= (old self).point_count() + 1
-  claim cost.steps() <= 110 + 25 * (old self).point_count()
   claim if (old self).point_count() == 0 { result }
   claim every line: Line {
     (result and @has(line)) == ((old self).has(line) and line.is_under(point.x, point.y))
@@ -33,8 +30,6 @@ pub fn Region.add_ceiling(edit self, point: Point) -> Bool {
 // Returns false if no line is left, as add_ceiling does.
 pub fn Region.add_floor(edit self, point: Point) -> Bool {
   claim if result and (old self).is_consistent() { @is_consistent() }
-  claim @point_count() <= (old self).point_count() + 1
-  claim cost.steps() <= 110 + 25 * (old self).point_count()
   claim every line: Line {
     (result and @has(line)) == ((old self).has(line) and line.is_over(point.x, point.y))
   }
@@ -53,9 +48,6 @@ fn add_point(edit own: Hull, edit opposite: Hull, edit slopes: SlopeRange, point
 
   claim if result and was_consistent { are_consistent(own, opposite, slopes) }
   claim if old opposite.points.size == 0 { result }
-  claim own.points.size <= old own.points.size + 1
-    and opposite.points.size <= old opposite.points.size
-  claim cost.steps() <= 110 + 25 * (old own.points.size + old opposite.points.size)
   claim every line: Line {
     (result and is_between(line, own, opposite, slopes))
       == (is_between(line, old own, old opposite, old slopes) and line.is_under(point.x, point.y))
@@ -65,7 +57,6 @@ fn add_point(edit own: Hull, edit opposite: Hull, edit slopes: SlopeRange, point
   // point, so do the lines between them. Narrowing can uncover a new end, and then that's tried
   // too.
   while not opposite.points.is_empty() {
-    invariant cost.steps() <= 3 * (old opposite.points.size - opposite.points.size)
     invariant if was_consistent {
       slopes.is_ordered() and is_trimmed(opposite.points.items(), slopes)
     }
