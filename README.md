@@ -59,12 +59,12 @@ A line here has any rational rate and offset. The promises about a whole run are
 
 **The truth is in every range.** "Steady" means within the options that you gave, and "the truth" is the true local time, offset, rate and drift.
 - If both clocks run steadily from the start, no jump is reported, and every range holds the truth.
-- Whatever came before, exchanges from steady clocks begin at most one more epoch. From then on, every range holds the truth again. That's also so if the jump came during the exchange that reveals it, provided that the clocks were steady before and the epoch still allowed their line.
+- Whatever came before, exchanges from steady clocks begin at most one more epoch. Once they have, every range holds the truth again. That's also so if the jump came during the exchange that reveals it, provided that the clocks were steady before and the epoch still allowed their line.
 - Nothing is promised between a jump and the exchange that reveals it, or if you add an exchange from before the jump after that one.
 
-**You get an answer.**
+**You get an answer.** The exchanges that are named here are ones of the current epoch for which `add` returned `:same_epoch`.
 - A time, an offset or a drift is none exactly when some line that fits takes it beyond an Int.
-- A reading from between one request's arrival and a reply's departure in the same epoch, with a tick to spare at each end, has an offset. It converts to a time between that request's departure and a tick after that reply's arrival.
+- A reading from between one request's arrival and a reply's departure, with a tick to spare at each end, has an offset. It converts to a time between that request's departure and a tick after that reply's arrival.
 - A request and a later reply give a drift, unless they'd allow a rate of over 9 billion.
 - With `max_drift_ppm`, one whole exchange gives a drift, and converts any reading within 10^18 of it.
 
