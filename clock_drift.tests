@@ -73,6 +73,19 @@ test "a clock that runs backward within an exchange has jumped" {
   expect estimator.point_count() == 1 and estimator.to_local(200) is none
 }
 
+test "readings that go back by less than a tick aren't taken for a jump" {
+  // The local clock is 1000 ahead. On one side, the earlier timestamp is exact, and the later one
+  // is rounded down to a multiple of 50.
+  (options, rounded) = each(
+    (Options { ..exact, remote_tick: 50 }, exchange(1205, 210, 200, 1225)),
+    (Options { ..exact, local_tick: 50 }, exchange(1205, 210, 220, 1200)),
+  )
+
+  var estimator = settled(options)
+  expect estimator.add(rounded) == :same_epoch
+  expect estimator.offset_at(50) is some(offset) and offset.low <= 1000 <= offset.high
+}
+
 test "a timestamp that's out of range is refused, and changes nothing" {
   var estimator = settled(), times = [1195, 200, 200, 1205]
   timestamp = each(max_timestamp + 1, -max_timestamp - 1, Int.max_value(), Int.min_value())
