@@ -325,11 +325,10 @@ spec fn Clocks.recorded_all(self, trips: [Trip], exchanges: [Exchange], options:
     and every i, exchange in exchanges { @recorded(trips[i], exchange, options) }
 }
 
-// No delay is negative, no clock's readings go back, and each is at most a tick behind the truth.
+// The trip's four events came in order, and each reading is at most a tick behind the truth.
 spec fn Clocks.recorded(self, trip: Trip, exchange: Exchange, options: Options) -> Bool {
-  exchange.local_sent <= exchange.local_received
-    and exchange.remote_received <= exchange.remote_sent
-    and @recorded_request(trip, exchange, options)
+  @recorded_request(trip, exchange, options)
+    and trip.received.count <= trip.answered.count
     and @recorded_reply(trip, exchange, options)
 }
 
