@@ -1,7 +1,7 @@
 # Notes
 
 ## Open questions about the spec
-- **How exact is a timestamp?** A clock's reading is rounded down, so on a fast link a message can seem to take less than no time. Taken literally, that would be a jump. So a reading `t` stands for any time from `t` to `t + 1` by default. The caller can set that tick for each clock, and 0 means exact.
+- **How exact is a timestamp?** A clock's reading is rounded down, so on a fast link a message can seem to take less than no time. Taken literally, that would be a jump. So a reading `t` stands for any time from `t` to `t + 1` by default. The caller can set that tick for each clock, and 0 means exact. Two readings needn't be rounded alike, so one that goes back by up to a tick isn't a jump.
 - **Does the exchange that reveals a jump belong to the new epoch?** The jump may have come in the middle of it, and then its request is an old one. So the new epoch begins with the first message that doesn't fit: the whole exchange if that's the request, and otherwise just the reply.
 - **When are the clocks steady again after a jump?** A small jump looks like a longer delay, so no method can keep the truth in range until it's noticed. Rule 1 is taken to hold from the start, and again from the exchange that begins a new epoch.
 - **How far can a steady clock drift?** The spec gives no limit, so by default any rate that isn't negative is possible. The caller can give a limit.

@@ -45,7 +45,7 @@ Timestamps are integers in any unit. The two clocks may use different ones, but 
 | `max_drift_ppm` | none | The most that the local clock can gain or lose against the remote one. Set it if you know it, since early intervals are then much narrower and early jumps get noticed. |
 
 ## Jumps
-A new epoch begins with the first message that doesn't fit. If that's a reply, its request may be from before the jump, and is left out. The same goes for an exchange in which a clock ran backward. If you have other exchanges in flight when an epoch begins, drop them for the same reason.
+A new epoch begins with the first message that doesn't fit. If that's a reply, its request may be from before the jump, and is left out. The same goes for an exchange in which a clock's readings go back by more than its tick. If you have other exchanges in flight when an epoch begins, drop them for the same reason.
 
 No method can see a jump that a longer delay or another rate would explain. Until one is noticed, the intervals can miss the true time. A rate that wanders, as a crystal's does with temperature, also begins a new epoch once no straight line fits.
 
@@ -73,7 +73,7 @@ A line here has any rational rate and offset. The promises about a whole run are
 - Neither end of a time, an offset or a drift could be moved in by 1. Each end of `rates` is the rate of a line that fits, and `high` is only none if some line is steeper than any Int.
 - Each point that's kept rules out a line that the rates and all the other points would allow.
 
-**Epochs.** A new one begins exactly when no line is left, or a clock ran backward within the exchange. Its lines are then limited by that exchange's reply, and by nothing older. They're also limited by its request, exactly when that fitted no old line and the exchange fits some line by itself.
+**Epochs.** A new one begins exactly when no line is left, or a clock's readings go back by more than its tick within the exchange. Its lines are then limited by that exchange's reply, and by nothing older. They're also limited by its request, exactly when that fitted no old line and the exchange fits some line by itself.
 
 **No timestamp can overflow the arithmetic or cause a panic.** One that's out of range is refused, and changes nothing.
 

@@ -128,7 +128,10 @@ pub fn Estimator.add(edit self, exchange: Exchange) -> Outcome fails OutOfRange 
   // Each message is given the longest delay that its readings allow.
   request = Point { x: remote_received + @options.remote_tick, y: local_sent }
   reply = Point { x: remote_sent, y: local_received + @options.local_tick }
-  ran_forward = local_sent <= local_received and remote_received <= remote_sent
+
+  // A steady clock's readings can go back by up to a tick, if they aren't all rounded alike.
+  ran_forward = local_sent <= local_received + @options.local_tick
+    and remote_received <= remote_sent + @options.remote_tick
 
   request_fits = ran_forward and @region.add_floor(request)
   if request_fits and @region.add_ceiling(reply) { return :same_epoch }
@@ -358,10 +361,11 @@ pub spec fn Options.permits(self, line: Line) -> Bool {
     }
 }
 
-// Whether the exchange can have happened, with no negative delay, if the line relates the clocks.
+// Whether neither clock has to have run backward, and the line gives neither message a negative
+// delay.
 pub spec fn Exchange.fits(self, line: Line, options: Options) -> Bool {
-  @local_sent <= @local_received
-    and @remote_received <= @remote_sent
+  @local_sent <= @local_received + options.local_tick
+    and @remote_received <= @remote_sent + options.remote_tick
     and @request_fits(line, options)
     and @reply_fits(line, options)
 }

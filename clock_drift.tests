@@ -86,6 +86,14 @@ test "readings that go back by less than a tick aren't taken for a jump" {
   expect estimator.offset_at(50) is some(offset) and offset.low <= 1000 <= offset.high
 }
 
+test "a reading may go back by its own clock's tick, and no more" {
+  var estimator = Estimator.new(Options { local_tick: 3, remote_tick: 7 })
+  local_back = each(0, 3, 4)
+  remote_back = each(0, 7, 8)
+  outcome = estimator.add(exchange(1000, 100, 100 - remote_back, 1000 - local_back))
+  expect (outcome == :new_epoch) == (local_back == 4 or remote_back == 8)
+}
+
 test "a timestamp that's out of range is refused, and changes nothing" {
   var estimator = settled(), times = [1195, 200, 200, 1205]
   timestamp = each(max_timestamp + 1, -max_timestamp - 1, Int.max_value(), Int.min_value())

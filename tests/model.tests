@@ -71,7 +71,8 @@ fn Model.add(edit self, exchange: Exchange) -> Outcome {
     is_request: false,
   }
 
-  if local_received < local_sent or remote_sent < remote_received {
+  if local_sent - local_received > @options.local_tick
+      or remote_received - remote_sent > @options.remote_tick {
     @messages = [reply]
     return :new_epoch
   }
