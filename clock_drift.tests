@@ -98,9 +98,10 @@ test "a timestamp that's out of range is refused, and changes nothing" {
   var estimator = settled(), times = [1195, 200, 200, 1205]
   timestamp = each(max_timestamp + 1, -max_timestamp - 1, Int.max_value(), Int.min_value())
   times[each(0..4)] = timestamp
-  expect estimator.add(exchange(times[0], times[1], times[2], times[3])) fails OutOfRange { .. }
+  refused = exchange(times[0], times[1], times[2], times[3])
+  expect estimator.add(refused) fails OutOfRange { timestamp: named } and named == timestamp
   expect estimator == settled()
-  expect estimator.to_local(timestamp) fails OutOfRange { .. }
+  expect estimator.to_local(timestamp) fails OutOfRange { timestamp: asked } and asked == timestamp
 }
 
 test "the whole range of timestamps is exact" {
