@@ -42,10 +42,10 @@ Timestamps are integers in any unit. The two clocks may use different ones, but 
 | Option | Default | Meaning |
 |-|-|-|
 | `local_tick`, `remote_tick` | 1 | A reading `t` means a true time from `t` to `t + tick`. For nanoseconds from a clock that steps every millisecond, use 1,000,000. Use 0 for exact times. |
-| `max_drift_ppm` | none | The most that the local clock can gain or lose against the remote one. Set it if you know it, since early intervals are then much narrower and early jumps get noticed. |
+| `max_drift_ppm` | none | The most that the local clock can gain or lose against the remote one. Set it if you know it, since early intervals are then much narrower and early jumps get noticed. Leave it out if the clocks use different units, or steady ones will seem to jump. |
 
 ## Jumps
-A new epoch begins with the first message that doesn't fit. If that's a reply, its request may be from before the jump, and is left out. The same goes for an exchange in which a clock's readings go back by more than its tick. If you have other exchanges in flight when an epoch begins, drop them for the same reason.
+A new epoch begins with the first message that doesn't fit. If that's a reply, its request may be from before the jump, and is left out. The same goes for an exchange in which a clock's readings go back by more than its tick. If you have other exchanges in flight when an epoch begins, drop them for the same reason, since one from before the jump can bring back the old clocks' line.
 
 No method can see a jump that a longer delay or another rate would explain. Until one is noticed, the intervals can miss the true time. A rate that wanders, as a crystal's does with temperature, also begins a new epoch once no straight line fits.
 
@@ -55,7 +55,7 @@ Each request is a point that the line from remote to local time is on or over, a
 At worst, delays that follow a smooth curve keep every point. Calls then take logarithmic time (amortized for `add`), except that adding an exchange out of order takes linear time.
 
 ## What's proved
-A line here has any rational rate and offset. The promises about a whole run are in proved.stet, and the rest are in clock_drift.stet.
+A line here has any rational rate and offset, and fits an exchange if it gives neither message a negative delay. The promises about a whole run are in proved.stet, and the rest are in clock_drift.stet.
 
 **The truth is in every range.** "Steady" means within the options that you gave, and "the truth" is the true local time, offset, rate and drift.
 - If both clocks run steadily from the start, no jump is reported, and every range holds the truth.
@@ -83,3 +83,4 @@ An option outside its range panics. So would a count of epochs that didn't fit i
 ## What's only tested
 - The costs. test/large_hulls.stet keeps two million points, and limits the CPU time of a million queries, a million adds in order, and one add out of order. Calls that became linear, or quadratic for the last, would be far over the limit. It wouldn't notice a small slowdown, and the times in nanoseconds above are only measured.
 - `point_count` is the number of points that are kept. That's compared, along with every other answer, with a model that keeps every message.
+- The options' defaults and ranges, the size of the limit on timestamps, and that `OutOfRange` names the timestamp at fault.

@@ -80,7 +80,7 @@ pub fn Estimator.new(options: Options = Options {}) -> Estimator {
 }
 
 // Takes in a round trip, and says whether it showed that a clock has jumped. Exchanges of one epoch
-// may come in any order.
+// may come in any order. When an epoch begins, drop any other exchanges that are in flight.
 pub fn Estimator.add(edit self, exchange: Exchange) -> Outcome fails OutOfRange {
   // A new epoch keeps the request if that showed the jump, and doesn't contradict the reply.
   spec keeps_request = not (old self).explains_request(exchange) and any line: Line {
