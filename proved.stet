@@ -354,8 +354,10 @@ proof fn recorded_exchanges_fit(
 ) {
   require clocks.recorded_all(trips, exchanges, options)
   claim every i, exchange in exchanges { exchange.fits(clocks.line, options) } by {
-    // An exchange fits if both of its messages do.
+    // Its reply fits.
     recorded_reply_fits(clocks, trips[i], exchange, options)
+
+    // So does its request, and since the events were in order, no reading went back by over a tick.
     recorded_request_fits(clocks, trips[i], exchange, options)
   }
 }
