@@ -4,14 +4,16 @@
 // A message can't arrive before it's sent. So if local time is drawn against remote time, each
 // request is a floor that the true line is on or over, and each reply is a ceiling that it's on or
 // under. An Estimator keeps just the points that still limit the line, and answers with ranges that
-// cover every line that fits.
+// cover every line that fits. If the rate may wander, it does the same for paths that can bend.
 
 pub module
 
 must only panic explicitly
 
-import ./fit/geometry { Point, Slope, SlopeRange }
+import ./fit/corridor { Corridor, Message }
+import ./fit/geometry { Coordinate, Point, Slope, SlopeRange }
 import ./fit/region { Region }
+import ./fit/wander { Wander }
 
 // The limits on timestamps and ticks keep every comparison exact in 128 bits. In nanoseconds since
 // 1970, this one is in the year 2112.
@@ -22,6 +24,7 @@ const billion = 1_000_000_000
 
 pub type Tick = Int where 0 <= it <= 100_000_000_000_000_000
 pub type PartsPerMillion = Int where 0 <= it <= million
+pub type PartsPerBillion = Int where 0 <= it <= billion
 
 type Timestamp = Int where -max_timestamp <= it <= max_timestamp
 
@@ -37,6 +40,9 @@ pub data Options {
   // The most that the local clock can gain or lose against the remote one, if they count in the
   // same unit. With a limit, one exchange is enough to convert times and to notice a jump.
   max_drift_ppm: PartsPerMillion? = none,
+
+  // How much more the fastest rate in an epoch can be than the slowest. With 0, the rate is fixed.
+  max_wander_ppb: PartsPerBillion = 0,
 }
 
 // The numbers from low to high, including both.
@@ -60,23 +66,36 @@ OutOfRange is Shown {
   }
 }
 
+// What fits the epoch's exchanges. Lines need fewer points and less time, so they have their own
+// case, for a wander limit of 0.
+type Fit = lines(Region) | paths(Corridor)
+
 pub type Estimator {
   pub readonly options: Options,
-  region: Region,
+  fit: Fit,
 
   // The number of jumps that have been noticed.
   pub readonly epoch: Int,
 }
-  claim @region.is_consistent() and @region.needs_every_point()
+  claim (@fit is :lines(_)) == @options.is_straight()
+  claim if @fit is :lines(region) { region.is_consistent() and region.needs_every_point() }
   claim every line: Line {
     if @considers(line) { @options.permits(line) }
   }
 
 pub fn Estimator.new(options: Options = Options {}) -> Estimator {
   claim result.epoch == 0 and result.options == options
-  claim every line: Line { result.considers(line) == options.permits(line) }
+  claim if options.is_straight() {
+    every line: Line { result.considers(line) == options.permits(line) }
+  }
 
-  Estimator { options, region: Region.new(options.slopes()), epoch: 0 }
+  fit: Fit = if options.max_wander_ppb == 0 {
+    :lines(Region.new(options.slopes()))
+  } else {
+    :paths(Corridor.new(options.wander()))
+  }
+
+  Estimator { options, fit, epoch: 0 }
 }
 
 // Takes in a round trip, and says whether it showed that a clock has jumped. Exchanges of one epoch
@@ -105,10 +124,14 @@ pub fn Estimator.add(edit self, exchange: Exchange) -> Outcome fails OutOfRange 
   }
 
   // Some line is always left. So by the claim above, if none fits, a new epoch begins.
-  claim any line: Line { @considers(line) } by { @region.reaches_its_slopes() }
+  claim if @options.is_straight() {
+    any line: Line { @considers(line) }
+  } by {
+    if @fit is :lines(region) { region.reaches_its_slopes() }
+  }
 
   // A new epoch's lines are limited by nothing but this exchange, or its reply.
-  claim if succeeds and result == :new_epoch {
+  claim if @options.is_straight() and succeeds and result == :new_epoch {
     every line: Line {
       @considers(line)
         == (@options.permits(line)
@@ -133,13 +156,20 @@ pub fn Estimator.add(edit self, exchange: Exchange) -> Outcome fails OutOfRange 
   ran_forward = local_sent <= local_received + @options.local_tick
     and remote_received <= remote_sent + @options.remote_tick
 
-  request_fits = ran_forward and @region.add_floor(request)
-  if request_fits and @region.add_ceiling(reply) { return :same_epoch }
+  misfit = if ran_forward {
+    @fit.add(request, reply) else return :same_epoch
+  } else {
+    Message.reply
+  }
 
   // The jump may have come between the two messages, so the request is only kept if it's what
   // showed the jump.
-  kept_request = if ran_forward and not request_fits { some(request) } else { none }
-  @region = first_region(@options.slopes(), kept_request, reply)
+  kept_request = if misfit == :request { some(request) } else { none }
+  @fit = match @fit {
+    :lines(_) => :lines(first_region(@options.slopes(), kept_request, reply))
+    :paths(_) => :paths(first_corridor(@options, kept_request, reply))
+  }
+
   @epoch = @epoch.checked_add(1) else too_many_epochs()
   :new_epoch
 }
@@ -158,7 +188,7 @@ pub fn Estimator.to_local(self, remote: Int) -> Interval? fails OutOfRange {
   }
 
   // Neither end could be moved in by 1.
-  claim if succeeds and result is some(local) {
+  claim if @options.is_straight() and succeeds and result is some(local) {
     (any line: Line { @considers(line) and not line.is_over(remote, local.low + 1) })
       and any line: Line {
         @considers(line) and not line.is_under(remote + @options.remote_tick, local.high - 1)
@@ -166,7 +196,7 @@ pub fn Estimator.to_local(self, remote: Int) -> Interval? fails OutOfRange {
   }
 
   // There's an answer unless some line puts the reading beyond an Int.
-  claim if succeeds {
+  claim if @options.is_straight() and succeeds {
     (result is none) == any line: Line {
       @considers(line)
         and not (line.is_over(remote, Int.min_value())
@@ -175,7 +205,7 @@ pub fn Estimator.to_local(self, remote: Int) -> Interval? fails OutOfRange {
   }
 
   reading = checked(remote)
-  interval(try @region.lowest_at(reading), try @region.highest_at(reading + @options.remote_tick))
+  interval(try @fit.lowest_at(reading), try @fit.highest_at(reading + @options.remote_tick))
 }
 
 // What local time minus remote time can be, at the instant when the remote time is exactly this.
@@ -191,7 +221,7 @@ pub fn Estimator.offset_at(self, remote: Int) -> Interval? fails OutOfRange {
     }
   }
 
-  claim if succeeds and result is some(offset) {
+  claim if @options.is_straight() and succeeds and result is some(offset) {
     (any line: Line {
       @considers(line) and not line.is_over(remote, remote + offset.low + 1)
     })
@@ -200,7 +230,7 @@ pub fn Estimator.offset_at(self, remote: Int) -> Interval? fails OutOfRange {
       }
   }
 
-  claim if succeeds {
+  claim if @options.is_straight() and succeeds {
     (result is none) == any line: Line {
       @considers(line)
         and not (line.is_over(remote, remote + Int.min_value())
@@ -209,10 +239,11 @@ pub fn Estimator.offset_at(self, remote: Int) -> Interval? fails OutOfRange {
   }
 
   time = checked(remote)
-  interval(try @region.lowest_at(time) - time, try @region.highest_at(time) - time)
+  interval(try @fit.lowest_at(time) - time, try @fit.highest_at(time) - time)
 }
 
-// The rates of the lines that fit, with no rounding. The two clocks needn't count in the same unit.
+// The rates of the lines or paths that fit. The two clocks needn't count in the same unit. A path's
+// rate is rounded outward if its fraction doesn't fit in two Ints, and a line's always fits.
 pub fn Estimator.rates(self) -> RateRange {
   claim never panics
   claim result.low.remote > 0 and if result.high is some(high) { high.remote > 0 }
@@ -224,17 +255,36 @@ pub fn Estimator.rates(self) -> RateRange {
   }
 
   // Each end is the rate of some line, and high is only none if no rate is too high.
-  claim any line: Line { @considers(line) and result.low.is_rate_of(line) }
-  claim if result.high is some(high) {
-    any line: Line { @considers(line) and high.is_rate_of(line) }
-  } else {
-    every rate: Int {
-      any line: Line { @considers(line) and line.rise > rate * line.run }
+  claim if @options.is_straight() {
+    any line: Line { @considers(line) and result.low.is_rate_of(line) }
+  }
+
+  claim if @options.is_straight() {
+    if result.high is some(high) {
+      any line: Line { @considers(line) and high.is_rate_of(line) }
+    } else {
+      every rate: Int {
+        any line: Line { @considers(line) and line.rise > rate * line.run }
+      }
     }
   }
 
-  proof @region.reaches_its_slopes()
-  RateRange { low: rate_of(@region.slopes.low), high: @region.slopes.high.map(rate_of) }
+  match @fit {
+    :lines(region) => {
+      proof region.reaches_its_slopes()
+      RateRange { low: rate_of(region.slopes.low), high: region.slopes.high.map(rate_of) }
+    }
+    :paths(corridor) => {
+      (below, _) = corridor.wander.least_rate().neighbors()
+      low = Rate { local: below.rise, remote: below.run }
+      (_, above) = corridor.wander.greatest_rate()?.neighbors()
+        else return RateRange { low, high: none }
+      RateRange {
+        low,
+        high: if above.run > 0 { Rate { local: above.rise, remote: above.run } } else { none },
+      }
+    }
+  }
 }
 
 // How much faster the local clock can be running than the remote one, in parts per billion. Returns
@@ -250,7 +300,7 @@ pub fn Estimator.drift_ppb(self) -> Interval? {
   }
 
   // Neither end could be moved in by 1.
-  claim if result is some(drift) {
+  claim if @options.is_straight() and result is some(drift) {
     (any line: Line {
       @considers(line) and not drifts_at_least(line, drift.low + 1)
     })
@@ -260,19 +310,60 @@ pub fn Estimator.drift_ppb(self) -> Interval? {
   }
 
   // There's an answer unless some line's drift is beyond an Int.
-  claim (result is none) == any line: Line {
-    @considers(line)
-      and not (drifts_at_least(line, Int.min_value()) and drifts_at_most(line, Int.max_value()))
+  claim if @options.is_straight() {
+    (result is none) == any line: Line {
+      @considers(line)
+        and not (drifts_at_least(line, Int.min_value()) and drifts_at_most(line, Int.max_value()))
+    }
   }
 
-  proof @region.reaches_its_slopes()
-  low = @region.slopes.low
-  high = try @region.slopes.high
-  interval(low.times_rounded_down(billion) - billion, high.times_rounded_up(billion) - billion)
+  match @fit {
+    :lines(region) => {
+      proof region.reaches_its_slopes()
+      low = region.slopes.low
+      high = try region.slopes.high
+      interval(low.times_rounded_down(billion) - billion, high.times_rounded_up(billion) - billion)
+    }
+    :paths(corridor) => {
+      low = corridor.wander.least_rate()
+      high = try corridor.wander.greatest_rate()
+      interval(low.times_rounded_down(billion) - billion, high.times_rounded_up(billion) - billion)
+    }
+  }
 }
 
-// The number of hull points that are being kept, of 16 bytes each.
-pub fn Estimator.point_count(self) -> Int { @region.point_count() }
+// The number of points that are being kept, of 16 bytes each.
+pub fn Estimator.point_count(self) -> Int {
+  match @fit {
+    :lines(region) => region.point_count()
+    :paths(corridor) => corridor.point_count()
+  }
+}
+
+// Returns the first message that doesn't fit, if there is one. This then has to be replaced.
+fn Fit.add(edit self, request: Point, reply: Point) -> Message? {
+  match edit self {
+    :lines(region) => {
+      if not region.add_floor(request) { return :request }
+      if region.add_ceiling(reply) { none } else { :reply }
+    }
+    :paths(corridor) => corridor.add(request, reply)
+  }
+}
+
+fn Fit.lowest_at(self, x: Coordinate) -> i128? {
+  match self {
+    :lines(region) => region.lowest_at(x)
+    :paths(corridor) => corridor.lowest_at(x)
+  }
+}
+
+fn Fit.highest_at(self, x: Coordinate) -> i128? {
+  match self {
+    :lines(region) => region.highest_at(x)
+    :paths(corridor) => corridor.highest_at(x)
+  }
+}
 
 fn checked(timestamp: Int) -> Timestamp {
   Timestamp.of(timestamp) else fail OutOfRange { timestamp }
@@ -295,6 +386,8 @@ fn Options.slopes(self) -> SlopeRange {
     high: Slope { rise: million + ppm, run: million },
   }
 }
+
+fn Options.wander(self) -> Wander { Wander.new(billion + @max_wander_ppb, @slopes()) }
 
 // The region that an epoch begins with. It leaves out a request that contradicts the reply.
 fn first_region(slopes: SlopeRange, request: Point?, reply: Point) -> Region {
@@ -320,6 +413,13 @@ fn region_under(slopes: SlopeRange, reply: Point) -> Region {
   region
 }
 
+// The corridor that an epoch begins with. It too leaves out a request that contradicts the reply.
+fn first_corridor(options: Options, request: Point?, reply: Point) -> Corridor {
+  var corridor = Corridor.new(options.wander())
+  if request is some(floor) and corridor.add(floor, reply) is none { return corridor }
+  Corridor.under(options.wander(), reply)
+}
+
 // The claims above are written in terms of these definitions, which are never compiled.
 
 // A way in which two steady clocks can be related: local = (rise * remote + base) / run.
@@ -334,8 +434,12 @@ pub spec fn Exchange.is_in_range(self) -> Bool {
     and is_in_range(@local_received)
 }
 
-// Whether a line is among those that the answers have to cover.
-pub spec fn Estimator.considers(self, line: Line) -> Bool { @region.has(line) }
+pub spec fn Options.is_straight(self) -> Bool { @max_wander_ppb == 0 }
+
+// Whether the rate is fixed, and a line is among those that the answers have to cover.
+pub spec fn Estimator.considers(self, line: Line) -> Bool {
+  @fit is :lines(region) and region.has(line)
+}
 
 // Whether the exchange's request, taken by itself, fits some line of this epoch.
 pub spec fn Estimator.explains_request(self, exchange: Exchange) -> Bool {

@@ -251,9 +251,14 @@ test "a limit of 0 on drift allows only a rate of 1" {
   expect estimator.offset_at(max_timestamp) == Interval { low: 995, high: 1005 }
 }
 
-fn panics(local_tick: Int = 1, remote_tick: Int = 1, max_drift_ppm: Int = 0) -> Bool {
+fn panics(
+  local_tick: Int = 1,
+  remote_tick: Int = 1,
+  max_drift_ppm: Int = 0,
+  max_wander_ppb: Int = 0,
+) -> Bool {
   tasks.isolated(() => {
-    _ = Estimator.new(Options { local_tick, remote_tick, max_drift_ppm })
+    _ = Estimator.new(Options { local_tick, remote_tick, max_drift_ppm, max_wander_ppb })
   }) catch tasks.StopReport(_) {
     return true
   }
@@ -262,7 +267,7 @@ fn panics(local_tick: Int = 1, remote_tick: Int = 1, max_drift_ppm: Int = 0) -> 
 }
 
 test "an option that's just outside its range panics, and one at its end doesn't" {
-  sim.allow_panics(6)
+  sim.allow_panics(8)
   for tick in [-1, 0, largest_tick, largest_tick + 1] {
     is_outside = tick < 0 or tick > largest_tick
     expect panics(local_tick: tick) == is_outside and panics(remote_tick: tick) == is_outside
@@ -270,4 +275,6 @@ test "an option that's just outside its range panics, and one at its end doesn't
 
   expect panics(max_drift_ppm: -1) and panics(max_drift_ppm: 1_000_001)
   expect not panics(max_drift_ppm: 0) and not panics(max_drift_ppm: 1_000_000)
+  expect panics(max_wander_ppb: -1) and panics(max_wander_ppb: 1_000_000_001)
+  expect not panics(max_wander_ppb: 0) and not panics(max_wander_ppb: 1_000_000_000)
 }

@@ -29,7 +29,7 @@ pub fn steady_from_the_start(
   clocks: ProofOnly<Clocks>,
   trips: ProofOnly<List<Trip>>,
 ) -> Answers {
-  proved require clocks.recorded_all(trips, exchanges, options)
+  proved require options.is_straight() and clocks.recorded_all(trips, exchanges, options)
   claim succeeds == (are_in_range(exchanges) and clock_drift.is_in_range(remote))
   claim if succeeds {
     result.epoch == 0 and clocks.are_within(result, remote, options)
@@ -50,6 +50,7 @@ pub fn steady_again(
   clocks: ProofOnly<Clocks>,
   trips: ProofOnly<List<Trip>>,
 ) -> Answers {
+  proved require before.options.is_straight()
   proved require clocks.recorded_all(trips, exchanges, before.options)
   claim succeeds == (are_in_range(exchanges) and clock_drift.is_in_range(remote))
   claim if succeeds {
@@ -115,7 +116,7 @@ pub fn between_two_messages(
 ) -> Answers {
   spec options = before.options
 
-  proved require exchanges.has(first) and exchanges.has(last)
+  proved require before.options.is_straight() and exchanges.has(first) and exchanges.has(last)
   proved require first.remote_received + options.remote_tick <= remote
   proved require remote + options.remote_tick <= last.remote_sent
   claim succeeds == are_in_range(exchanges)
@@ -159,7 +160,7 @@ pub fn drift_from_two_messages(
   spec shortest_remote = last.remote_sent - first.remote_received - before.options.remote_tick
   spec longest_local = last.local_received + before.options.local_tick - first.local_sent
 
-  proved require exchanges.has(first) and exchanges.has(last)
+  proved require before.options.is_straight() and exchanges.has(first) and exchanges.has(last)
   proved require shortest_remote > 0 and longest_local <= 9_000_000_000 * shortest_remote
   claim succeeds == are_in_range(exchanges)
   claim if succeeds and result.epoch == before.epoch {
@@ -189,6 +190,7 @@ pub fn with_a_drift_limit(
 ) -> Answers {
   spec near = 1_000_000_000_000_000_000
 
+  proved require before.options.is_straight()
   proved require before.options.max_drift_ppm is not none and exchanges.has(exchange)
   proved require exchange.remote_received - near <= remote <= exchange.remote_sent + near
   claim succeeds == (are_in_range(exchanges) and clock_drift.is_in_range(remote))
@@ -225,7 +227,7 @@ fn add_all(edit estimator: Estimator, exchanges: [Exchange]) {
 
   claim succeeds == are_in_range(exchanges)
   claim estimator.options == before.options
-  claim if succeeds { follows(before, exchanges, estimator) }
+  claim if succeeds and before.options.is_straight() { follows(before, exchanges, estimator) }
 
   for exchange in exchanges { _ = estimator.add(exchange) }
 }
