@@ -1,0 +1,223 @@
+// Compares the package with a model of wandering paths that keeps every message. The model tries
+// each slowest and fastest rate that could matter, and follows the local times that a path can
+// reach from one message to the next. It only suits small numbers.
+import clock_drift { Estimator, Exchange, Interval, Options, Outcome }
+import random
+
+// The model counts local time in these parts of a unit. With small numbers, a path that can get
+// past a whole time can do so by at least one part.
+const parts = 1_000_000_000_000
+
+// These stand in for infinity, as they do in the model of lines.
+const steep = 1_000_000
+const far = 100_000
+
+const million = 1_000_000
+const billion = 1_000_000_000
+
+data Message { remote: Int, local: Int, is_request: Bool }
+
+// The rates from slowest / run to fastest / run, in parts for each unit of remote time.
+data Band { slowest: i128, fastest: i128, run: i128 }
+
+fn request_of(exchange: Exchange, options: Options) -> Message {
+  remote = exchange.remote_received + options.remote_tick
+  Message { remote, local: exchange.local_sent * parts, is_request: true }
+}
+
+fn reply_of(exchange: Exchange, options: Options) -> Message {
+  local = (exchange.local_received + options.local_tick) * parts
+  Message { remote: exchange.remote_sent, local, is_request: false }
+}
+
+// Whether a path with rates in the band gives no message a negative delay. They're sorted by time.
+fn Band.fits(self, messages: [Message]) -> Bool {
+  var low = -i128.max_value() / 2, high = i128.max_value() / 2, now = -far
+  for message in messages {
+    low += @slowest * (message.remote - now)
+    high += @fastest * (message.remote - now)
+    now = message.remote
+    local = message.local * @run
+    if message.is_request { low = max(low, local) } else { high = min(high, local) }
+    if low > high { return false }
+  }
+
+  true
+}
+
+// An extreme band has an end at a limit on drift, or at the slope between a request and a reply.
+fn fitting_bands(messages: [Message], options: Options) -> List<Band> {
+  (least, most) = match options.max_drift_ppm {
+    some(ppm) => (million - ppm, million + ppm)
+    none => (0, steep * million)
+  }
+
+  var ends: List<(Int, Int)> = [(least * (parts / million), 1), (most * (parts / million), 1)]
+  for a in messages {
+    for b in messages {
+      if a.remote < b.remote and a.is_request != b.is_request {
+        ends.push((b.local - a.local, b.remote - a.remote))
+      }
+    }
+  }
+
+  sorted = messages.sorted_by(message => message.remote)
+  factor = billion + options.max_wander_ppb
+  var bands = List<Band>()
+  for (rise, remote) in ends {
+    for scale in [billion, factor] {
+      run = i128(remote) * scale
+      slowest = max(i128(rise) * billion, run * least * (parts / million))
+      fastest = min(i128(rise) * factor, run * most * (parts / million))
+      band = Band { slowest, fastest, run }
+      if slowest <= fastest and band.fits(sorted) { bands.push(band) }
+    }
+  }
+
+  bands
+}
+
+data Model { options: Options, messages: List<Message> = [] }
+
+fn Model.allows(self, more: [Message]) -> Bool {
+  not fitting_bands(@messages + more, @options).is_empty()
+}
+
+// Keeps the message, and forgets all the others if no path fits them along with it.
+fn Model.add_message(edit self, message: Message) -> Bool {
+  fits = @allows([message])
+  if not fits { @messages.clear() }
+  @messages.push(message)
+  fits
+}
+
+fn Model.add(edit self, exchange: Exchange) -> Outcome {
+  reply = reply_of(exchange, @options)
+  if exchange.local_sent - exchange.local_received > @options.local_tick
+      or exchange.remote_received - exchange.remote_sent > @options.remote_tick {
+    @messages = [reply]
+    return :new_epoch
+  }
+
+  request_fits = @add_message(request_of(exchange, @options))
+  reply_fits = @add_message(reply)
+  if request_fits and reply_fits { :same_epoch } else { :new_epoch }
+}
+
+fn Model.can_be_over(self, remote: Int, local: Int) -> Bool {
+  @allows([Message { remote, local: local * parts + 1, is_request: true }])
+}
+
+fn Model.can_be_under(self, remote: Int, local: Int) -> Bool {
+  @allows([Message { remote, local: local * parts - 1, is_request: false }])
+}
+
+// Whether an answer has all the local times from one remote time to another.
+fn Model.is_covered_by(self, answer: Interval?, from: Int, to: Int) -> Bool {
+  local = answer else return true
+  not @can_be_under(from, local.low) and not @can_be_over(to, local.high)
+}
+
+// Whether neither end could move in by 1, and the answer is only none if there's no limit.
+fn Model.fills(self, answer: Interval?, from: Int, to: Int) -> Bool {
+  local = answer else return @can_be_under(from, -far) or @can_be_over(to, far)
+  @can_be_under(from, local.low + 1) and @can_be_over(to, local.high - 1)
+}
+
+fn expect_rates(estimator: Estimator, model: Model) {
+  bands = fitting_bands(model.messages, model.options)
+  rates = estimator.rates()
+  low = rates.low
+  expect bands.map(band => band.slowest * low.remote - band.run * parts * low.local).min() == 0
+  if rates.high is some(high) {
+    expect bands.map(band => band.fastest * high.remote - band.run * parts * high.local).max() == 0
+    ppb = bands.map(band => {
+      unit = band.run * (parts / billion)
+      (Int(band.slowest.floor_div(unit)), -Int((-band.fastest).floor_div(unit)))
+    })
+
+    expect estimator.drift_ppb()?.low == ppb.map(((slowest, _)) => slowest - billion).min()
+    expect estimator.drift_ppb()?.high == ppb.map(((_, fastest)) => fastest - billion).max()
+  } else {
+    expect bands.any(band => band.fastest == band.run * parts * steep)
+    expect estimator.drift_ppb() is none
+  }
+}
+
+fn expect_answers(estimator: Estimator, model: Model, remote: Int) {
+  offset = estimator.offset_at(remote)
+  instant = offset.map(span => Interval { low: span.low + remote, high: span.high + remote })
+  reading = estimator.to_local(remote)
+  for (answer, to) in [(instant, remote), (reading, remote + model.options.remote_tick)] {
+    expect model.is_covered_by(answer, remote, to)
+    expect model.fills(answer, remote, to)
+  }
+}
+
+fn add_to_both(edit estimator: Estimator, edit model: Model, exchange: Exchange, asked: [Int]) {
+  epoch = estimator.epoch
+  outcome = model.add(exchange)
+  expect estimator.add(exchange) == outcome
+  expect estimator.epoch == epoch + if outcome == :new_epoch { 1 } else { 0 }
+
+  expect_rates(estimator, model)
+  for remote in asked { expect_answers(estimator, model, remote) }
+}
+
+fn random_options(edit rng: random.Rng) -> Options {
+  Options {
+    local_tick: rng.below(2),
+    remote_tick: rng.below(3),
+    max_drift_ppm: [none, none, none, some(0), some(250_000), some(million)][rng.below(6)],
+    max_wander_ppb: [million, 100 * million, 500 * million, billion][rng.below(4)],
+  }
+}
+
+type Small = Int where -8 <= it <= 8
+type Exchanges = List<(Small, Small, Small, Small)> where it.size <= 12
+
+test "any timestamps give the model's answers" (exchanges: Exchanges, seed: u32) {
+  var rng = random.new(seed)
+  options = random_options(edit rng)
+  var estimator = Estimator.new(options), model = Model { options }
+  for (local_sent, remote_received, remote_sent, local_received) in exchanges {
+    exchange = Exchange { local_sent, remote_received, remote_sent, local_received }
+    add_to_both(edit estimator, edit model, exchange, [-50, 0, 1, 50, remote_received, remote_sent])
+  }
+}
+
+// These exchanges are close to a path that bends once, by more or less than the limit. They come
+// roughly in order, and a few arrive before they're sent.
+test "long epochs give the model's answers" (seed: u32) {
+  var rng = random.new(seed)
+  options = random_options(edit rng)
+  bend = rng.below(9) - 4
+  spread = [2, 8, 30][rng.below(3)]
+  var estimator = Estimator.new(options), model = Model { options }
+  for round in 0..12 {
+    remote = 5 * round - 40 + rng.below(spread)
+    local = remote + max(remote, 0) * bend / 10
+    held = rng.below(4) - min(options.remote_tick, 1)
+    exchange = Exchange {
+      local_sent: local - rng.below(5) + if rng.below(12) == 0 { 4 } else { 0 },
+      remote_received: remote,
+      remote_sent: remote + held,
+      local_received: local + max(held, 0) + rng.below(5),
+    }
+
+    asked = [rng.below(121) - 60, remote + rng.below(21) - 15]
+    add_to_both(edit estimator, edit model, exchange, asked)
+  }
+}
+
+// Small numbers make ties.
+test "every three exchanges in a tiny world give the model's answers" {
+  options = Options { local_tick: 0, remote_tick: 0, max_wander_ppb: billion }
+  var estimator = Estimator.new(options), model = Model { options }
+  for _ in 0..3 {
+    remote = each(0..3)
+    (local_sent, local_received) = each((0, 0), (0, 1), (1, 1), (1, 3), (3, 3))
+    exchange = Exchange { local_sent, remote_received: remote, remote_sent: remote, local_received }
+    add_to_both(edit estimator, edit model, exchange, [0, 1, 2, 3])
+  }
+}
