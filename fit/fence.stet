@@ -1,7 +1,8 @@
 // Some ceilings that a wandering path has to pass on or under. A path can bend, so unlike a line it
 // may be limited by a ceiling that isn't on their hull.
 
-import ./geometry { Coordinate, Point, max_coordinate, slope_between }
+import ./geometry { Coordinate, Point, SlopeRange, max_coordinate, slope_between }
+import ./hull { Hull }
 import ./ratio { Factor, billion }
 import ./wander { Wander }
 
@@ -15,6 +16,29 @@ pub fn Fence.insert(edit self, point: Point) {
     if point.y < @points[at].y { @points[at] = point }
   } else {
     @points.push(point)
+  }
+}
+
+// Drops the old ceilings that put no limit on a path's height at any x that isn't old. A ceiling is
+// old if its age is over 0, and those are all on one side of the rest. The slopes are the rates at
+// which the highest path can run between the two.
+pub fn Fence.forget(edit self, age: fn(Point) -> Int, slopes: SlopeRange, wander: Wander) {
+  // From one side, ceilings limit a path just as they do a line with that rate.
+  var hull = Hull.new()
+  for point in @points {
+    if age(point) > 0 { hull.insert(point) }
+  }
+
+  hull.trim(slopes)
+  @points.retain(point => age(point) <= 0 or hull.has(point))
+
+  // Newer ceilings may leave no use for the hull's newest corners. Once a corner does limit a path,
+  // so do all the older ones.
+  for corner in hull.points.into_list().sorted_by(age) {
+    others = Fence { points: @points.filter(point => point != corner) }
+    highest = others.highest_at(corner.x, wander) else return
+    if highest > corner.y { return }
+    self = others
   }
 }
 

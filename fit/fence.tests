@@ -68,3 +68,30 @@ test "the corners of the plane are exact" {
   expect fence_of([(-far, -far), (far, -far)]).highest_at(0, doubling(0, none)) == -far
   expect fence_of([(-far, far), (far, far)]).highest_at(0, doubling(0, none)) == far
 }
+
+// The ceilings that are kept once those left of 35 are old.
+fn after_forgetting(pairs: [(Int, Int)], wander: Wander) -> List<(Int, Int)> {
+  var fence = fence_of(pairs)
+  fence.forget(point => 35 - point.x, wander.fastest, wander)
+  fence.pairs()
+}
+
+// Its edges have the slopes 2, 3 and 4.
+const bowl: List<(Int, Int)> = [(0, 0), (10, 20), (20, 50), (30, 90)]
+
+test "of the old ceilings, only the corners that a path can rest on are kept" {
+  expect after_forgetting(bowl + [(15, 35), (25, 71)], doubling(1, none)) == bowl
+  expect after_forgetting(bowl, doubling(2, 4)) == [(10, 20), (20, 50)]
+}
+
+test "ceilings that aren't old are kept, though they limit nothing" {
+  useless = [(35, 1000), (40, 900)]
+  expect after_forgetting(bowl + useless, doubling(1, none)) == bowl + useless
+}
+
+test "an old corner goes if a newer ceiling keeps every path under it" {
+  // A path that gets to (30, 90) has a rate of 4 or more, and so can't slow to less than 2.
+  expect after_forgetting(bowl + [(40, 111)], doubling(1, none)) == bowl + [(40, 111)]
+  expect after_forgetting(bowl + [(40, 110)], doubling(1, none)) == bowl[..3] + [(40, 110)]
+  expect after_forgetting(bowl + [(40, 40)], doubling(1, none)) == [(40, 40)]
+}

@@ -185,6 +185,8 @@ pub fn Hull.highest_at(self, x: Coordinate, slopes: SlopeRange) -> i128? {
   slope.height_at(@points[at], x)
 }
 
+pub fn Hull.has(self, point: Point) -> Bool { @points.get(@count_left_of(point.x)) == point }
+
 // The slope from a point to the next one.
 fn Hull.edge(self, from: Int) -> Slope {
   require 0 <= from < @points.size - 1
