@@ -25,6 +25,7 @@ const billion = 1_000_000_000
 pub type Tick = Int where 0 <= it <= 100_000_000_000_000_000
 pub type PartsPerMillion = Int where 0 <= it <= million
 pub type PartsPerBillion = Int where 0 <= it <= billion
+pub type HistoryLength = Int where it >= 1
 
 type Timestamp = Int where -max_timestamp <= it <= max_timestamp
 
@@ -43,6 +44,11 @@ pub data Options {
 
   // How much more the fastest rate in an epoch can be than the slowest. With 0, the rate is fixed.
   max_wander_ppb: PartsPerBillion = 0,
+
+  // A remote time is old once this many of the epoch's requests have a later arrival timestamp.
+  // With a wander limit, an answer about an old time may be wider than it has to be, and an
+  // exchange that's old when it's added is ignored unless it shows a jump.
+  history: HistoryLength = 64,
 }
 
 // The numbers from low to high, including both.
@@ -92,7 +98,7 @@ pub fn Estimator.new(options: Options = Options {}) -> Estimator {
   fit: Fit = if options.max_wander_ppb == 0 {
     :lines(Region.new(options.slopes()))
   } else {
-    :paths(Corridor.new(options.wander()))
+    :paths(Corridor.new(options.wander(), options.history))
   }
 
   Estimator { options, fit, epoch: 0 }
@@ -157,7 +163,7 @@ pub fn Estimator.add(edit self, exchange: Exchange) -> Outcome fails OutOfRange 
     and remote_received <= remote_sent + @options.remote_tick
 
   misfit = if ran_forward {
-    @fit.add(request, reply) else return :same_epoch
+    @fit.add(request, reply, remote_received) else return :same_epoch
   } else {
     Message.reply
   }
@@ -167,7 +173,7 @@ pub fn Estimator.add(edit self, exchange: Exchange) -> Outcome fails OutOfRange 
   kept_request = if misfit == :request { some(request) } else { none }
   @fit = match @fit {
     :lines(_) => :lines(first_region(@options.slopes(), kept_request, reply))
-    :paths(_) => :paths(first_corridor(@options, kept_request, reply))
+    :paths(_) => :paths(first_corridor(@options, kept_request, reply, remote_received))
   }
 
   @epoch = @epoch.checked_add(1) else too_many_epochs()
@@ -341,13 +347,13 @@ pub fn Estimator.point_count(self) -> Int {
 }
 
 // Returns the first message that doesn't fit, if there is one. This then has to be replaced.
-fn Fit.add(edit self, request: Point, reply: Point) -> Message? {
+fn Fit.add(edit self, request: Point, reply: Point, arrival: Coordinate) -> Message? {
   match edit self {
     :lines(region) => {
       if not region.add_floor(request) { return :request }
       if region.add_ceiling(reply) { none } else { :reply }
     }
-    :paths(corridor) => corridor.add(request, reply)
+    :paths(corridor) => corridor.add(request, reply, arrival)
   }
 }
 
@@ -414,10 +420,15 @@ fn region_under(slopes: SlopeRange, reply: Point) -> Region {
 }
 
 // The corridor that an epoch begins with. It too leaves out a request that contradicts the reply.
-fn first_corridor(options: Options, request: Point?, reply: Point) -> Corridor {
-  var corridor = Corridor.new(options.wander())
-  if request is some(floor) and corridor.add(floor, reply) is none { return corridor }
-  Corridor.under(options.wander(), reply)
+fn first_corridor(
+  options: Options,
+  request: Point?,
+  reply: Point,
+  arrival: Coordinate,
+) -> Corridor {
+  var corridor = Corridor.new(options.wander(), options.history)
+  if request is some(floor) and corridor.add(floor, reply, arrival) is none { return corridor }
+  Corridor.under(options.wander(), options.history, reply)
 }
 
 // The claims above are written in terms of these definitions, which are never compiled.

@@ -256,9 +256,10 @@ fn panics(
   remote_tick: Int = 1,
   max_drift_ppm: Int = 0,
   max_wander_ppb: Int = 0,
+  history: Int = 1,
 ) -> Bool {
   tasks.isolated(() => {
-    _ = Estimator.new(Options { local_tick, remote_tick, max_drift_ppm, max_wander_ppb })
+    _ = Estimator.new(Options { local_tick, remote_tick, max_drift_ppm, max_wander_ppb, history })
   }) catch tasks.StopReport(_) {
     return true
   }
@@ -267,7 +268,7 @@ fn panics(
 }
 
 test "an option that's just outside its range panics, and one at its end doesn't" {
-  sim.allow_panics(8)
+  sim.allow_panics(9)
   for tick in [-1, 0, largest_tick, largest_tick + 1] {
     is_outside = tick < 0 or tick > largest_tick
     expect panics(local_tick: tick) == is_outside and panics(remote_tick: tick) == is_outside
@@ -277,4 +278,16 @@ test "an option that's just outside its range panics, and one at its end doesn't
   expect not panics(max_drift_ppm: 0) and not panics(max_drift_ppm: 1_000_000)
   expect panics(max_wander_ppb: -1) and panics(max_wander_ppb: 1_000_000_001)
   expect not panics(max_wander_ppb: 0) and not panics(max_wander_ppb: 1_000_000_000)
+  expect panics(history: 0) and not panics(history: 1) and not panics(history: Int.max_value())
+}
+
+test "by default the rate is fixed, and the history is 64" {
+  expect Options {}.max_wander_ppb == 0 and Options {}.history == 64
+}
+
+test "with a fixed rate, the history has no effect" {
+  var short = settled(Options { ..exact, history: 1 }), long = settled()
+  early = exchange(1049, 50, 50, 1051)
+  expect short.add(early) == :same_epoch and long.add(early) == :same_epoch
+  expect short.fit == long.fit and short.to_local(50) == Interval { low: 1049, high: 1051 }
 }

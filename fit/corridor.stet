@@ -1,37 +1,59 @@
-// The wandering paths that pass on or under every ceiling so far, and on or over every floor.
+// The wandering paths that pass on or under every ceiling so far, and on or over every floor. Where
+// x is old, it may let more paths through, since it drops the points that only matter there.
 
 import ./fence { Fence }
 import ./geometry { Coordinate, Point }
+import ./history { Count, History }
 import ./wander { Wander }
 
 pub type Message = request | reply
 
 // As in a Region, a floor is a ceiling once it's mirrored. The rates allow for every pair of a
 // ceiling and a floor, and so each of them has a path that passes between the fences.
-pub type Corridor { pub readonly wander: Wander, ceilings: Fence, mirrored_floors: Fence }
+pub type Corridor {
+  pub readonly wander: Wander,
+  ceilings: Fence,
+  mirrored_floors: Fence,
+  history: History,
+}
 
-pub fn Corridor.new(wander: Wander) -> Corridor {
-  Corridor { wander, ceilings: Fence.new(), mirrored_floors: Fence.new() }
+pub fn Corridor.new(wander: Wander, history: Count) -> Corridor {
+  Corridor {
+    wander,
+    ceilings: Fence.new(),
+    mirrored_floors: Fence.new(),
+    history: History.new(history),
+  }
 }
 
 // A corridor with one ceiling and no floor.
-pub fn Corridor.under(wander: Wander, reply: Point) -> Corridor {
-  var corridor = Corridor.new(wander)
+pub fn Corridor.under(wander: Wander, history: Count, reply: Point) -> Corridor {
+  var corridor = Corridor.new(wander, history)
   corridor.ceilings.insert(reply)
   corridor
 }
 
 // Adds a request's floor and its reply's ceiling. If that would leave no path, it changes nothing,
-// and returns the first of them that doesn't fit.
-pub fn Corridor.add(edit self, request: Point, reply: Point) -> Message? {
+// and returns the first of them that doesn't fit. The arrival is the request's remote timestamp.
+pub fn Corridor.add(edit self, request: Point, reply: Point, arrival: Coordinate) -> Message? {
   mirrored_request = request.mirrored()
   var wander = @wander.narrowed(mirrored_request, @ceilings.points) else return :request
   wander = wander.narrowed(reply, @mirrored_floors.points) else return :reply
   wander = wander.narrowed(reply, [mirrored_request]) else return :reply
 
+  // An old exchange may contradict points that were dropped, so it can't be counted in full.
+  if @history.horizon() is some(horizon) and min(arrival, reply.x) < horizon { return none }
+
   @wander = wander
   @mirrored_floors.insert(mirrored_request)
   @ceilings.insert(reply)
+  @history.add(arrival)
+  if @history.horizon() is some(horizon) {
+    // From old points, the highest path leaves at its fastest rate, and the lowest at its slowest.
+    @ceilings.forget(point => horizon - point.x, wander.fastest, wander)
+    @mirrored_floors.forget(point => horizon - point.mirrored().x, wander.slowest, wander)
+  }
+
   none
 }
 

@@ -113,3 +113,41 @@ test "a new epoch keeps the request only if that showed the jump, and fits its r
 
   expect estimator.add(jumped) == :new_epoch and estimator.point_count() == points
 }
+
+// With a history of 2, the times before 3000 are old.
+fn with_old_times() -> Estimator {
+  one_epoch(Options { ..tenth, history: 2 }, List.filled_by(5, i => at(1000 * i, 1000 * i)))
+}
+
+test "only an answer about an old time may be wider than it has to be" {
+  estimator = with_old_times()
+  expect estimator.to_local(3500) == span(3476, 3524)
+  expect estimator.to_local(5000) == span(4909, 5100)
+  expect estimator.to_local(500) is some(local)
+    and 250 <= local.low <= 476
+    and 524 <= local.high <= 728
+}
+
+test "an old exchange that fits is ignored, and a restart is noticed" {
+  var estimator = with_old_times()
+  expect estimator.add(at(500, 500)) == :same_epoch
+  expect estimator.to_local(500) == with_old_times().to_local(500)
+  expect estimator.add(at(10, 5000)) == :new_epoch
+
+  // No time is old in the new epoch.
+  expect estimator.add(at(1010, 6000)) == :same_epoch
+  expect estimator.to_local(510) == span(5476, 5524)
+}
+
+test "an exchange is old if either of its remote timestamps is" {
+  var estimator = one_epoch(Options { ..tenth, remote_tick: 5, history: 1 }, [at(1000, 1000)])
+  (received, sent) = each((999, 1001), (1001, 999), (1000, 1001), (1001, 1000))
+  expect estimator.add(exchange(1000, received, sent, 1010)) == :same_epoch
+  expect (estimator.point_count() == 2) == (min(received, sent) < 1000)
+}
+
+test "a remote clock that stands still doesn't use up memory" {
+  var estimator = Estimator.new(Options { ..tenth, remote_tick: 10_000, history: 2 })
+  for local in 0..1000 { expect estimator.add(at(0, local)) == :same_epoch }
+  expect estimator.point_count() == 2
+}
