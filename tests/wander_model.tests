@@ -1,7 +1,7 @@
 // Compares the package with a model of wandering paths that keeps every message. The model tries
 // each slowest and fastest rate that could matter, and follows the local times that a path can
 // reach from one message to the next. It only suits small numbers.
-import clock_drift { Estimator, Exchange, Interval, Options, Outcome }
+import clock_drift { Estimator, Exchange, Interval, Options }
 import random
 
 // The model counts local time in these parts of a unit. With small numbers, a path that can get
@@ -14,6 +14,9 @@ const far = 100_000
 
 const million = 1_000_000
 const billion = 1_000_000_000
+
+// What an exchange does, in order of how soon it stops fitting.
+type Verdict = fits | begins_with_reply | begins_with_both
 
 data Message { remote: Int, local: Int, is_request: Bool }
 
@@ -28,6 +31,10 @@ fn request_of(exchange: Exchange, options: Options) -> Message {
 fn reply_of(exchange: Exchange, options: Options) -> Message {
   local = (exchange.local_received + options.local_tick) * parts
   Message { remote: exchange.remote_sent, local, is_request: false }
+}
+
+fn messages_of(exchange: Exchange, options: Options) -> List<Message> {
+  [request_of(exchange, options), reply_of(exchange, options)]
 }
 
 // Whether a path with rates in the band gives no message a negative delay. They're sorted by time.
@@ -77,31 +84,83 @@ fn fitting_bands(messages: [Message], options: Options) -> List<Band> {
   bands
 }
 
-data Model { options: Options, messages: List<Message> = [] }
+data Model {
+  options: Options,
+  messages: List<Message> = [],
+
+  // The epoch's exchanges whose requests count.
+  exchanges: List<Exchange> = [],
+}
+
+fn Model.is_old(self, remote: Int) -> Bool {
+  @exchanges.count(exchange => exchange.remote_received > remote) >= @options.history
+}
+
+fn Model.has_aged(self, exchange: Exchange) -> Bool {
+  @is_old(exchange.remote_received) or @is_old(exchange.remote_sent)
+}
+
+// What the exchanges that aren't old would give alone.
+fn Model.recent(self) -> Model {
+  exchanges = @exchanges.filter(exchange => not @has_aged(exchange))
+  messages = exchanges.flat_map(exchange => messages_of(exchange, @options))
+  Model { options: @options, messages, exchanges }
+}
 
 fn Model.allows(self, more: [Message]) -> Bool {
   not fitting_bands(@messages + more, @options).is_empty()
 }
 
-// Keeps the message, and forgets all the others if no path fits them along with it.
-fn Model.add_message(edit self, message: Message) -> Bool {
-  fits = @allows([message])
-  if not fits { @messages.clear() }
-  @messages.push(message)
-  fits
-}
-
-fn Model.add(edit self, exchange: Exchange) -> Outcome {
-  reply = reply_of(exchange, @options)
+fn Model.verdict(self, exchange: Exchange) -> Verdict {
   if exchange.local_sent - exchange.local_received > @options.local_tick
       or exchange.remote_received - exchange.remote_sent > @options.remote_tick {
-    @messages = [reply]
-    return :new_epoch
+    return :begins_with_reply
   }
 
-  request_fits = @add_message(request_of(exchange, @options))
-  reply_fits = @add_message(reply)
-  if request_fits and reply_fits { :same_epoch } else { :new_epoch }
+  both = messages_of(exchange, @options)
+  if @allows(both) { return :fits }
+  if not @allows(both[..1]) and Model { options: @options }.allows(both) {
+    :begins_with_both
+  } else {
+    :begins_with_reply
+  }
+}
+
+// An old exchange may be judged by anything from the recent exchanges to all of them.
+fn Model.permits(self, exchange: Exchange, verdict: Verdict) -> Bool {
+  harshest = @verdict(exchange)
+  mildest = if @has_aged(exchange) { @recent().verdict(exchange) } else { harshest }
+  Int(mildest) <= Int(verdict) <= Int(harshest)
+}
+
+fn Model.add(edit self, exchange: Exchange, verdict: Verdict) {
+  if verdict != :fits { self = Model { options: @options } }
+  if verdict == :begins_with_reply {
+    @messages.push(reply_of(exchange, @options))
+  } else if not @has_aged(exchange) {
+    @messages.append(messages_of(exchange, @options))
+    @exchanges.push(exchange)
+  }
+}
+
+// The number of different messages that are left, once the old ones that rule out no path are gone.
+// They go one at a time, since two can imply each other if there's only one rate.
+fn Model.most_points(self) -> Int {
+  var left = Set.of(@messages).keys()
+  for message in @messages {
+    if not @is_old(message.remote) { continue }
+    others = Model { options: @options, messages: left.filter(other => other != message) }
+    local = message.local / parts
+    is_limiting = if message.is_request {
+      others.can_be_under(message.remote, local)
+    } else {
+      others.can_be_over(message.remote, local)
+    }
+
+    if not is_limiting { left = others.messages }
+  }
+
+  left.size
 }
 
 fn Model.can_be_over(self, remote: Int, local: Int) -> Bool {
@@ -150,16 +209,27 @@ fn expect_answers(estimator: Estimator, model: Model, remote: Int) {
   reading = estimator.to_local(remote)
   for (answer, to) in [(instant, remote), (reading, remote + model.options.remote_tick)] {
     expect model.is_covered_by(answer, remote, to)
-    expect model.fills(answer, remote, to)
+    if model.is_old(remote) {
+      expect model.recent().fills(answer, remote, to)
+    } else {
+      expect model.fills(answer, remote, to)
+    }
   }
 }
 
 fn add_to_both(edit estimator: Estimator, edit model: Model, exchange: Exchange, asked: [Int]) {
   epoch = estimator.epoch
-  outcome = model.add(exchange)
-  expect estimator.add(exchange) == outcome
+  outcome = estimator.add(exchange)
+  verdict: Verdict = match outcome {
+    :same_epoch => :fits
+    :new_epoch => if estimator.point_count() == 1 { :begins_with_reply } else { :begins_with_both }
+  }
+
+  expect model.permits(exchange, verdict)
+  model.add(exchange, verdict)
   expect estimator.epoch == epoch + if outcome == :new_epoch { 1 } else { 0 }
 
+  expect estimator.point_count() <= model.most_points()
   expect_rates(estimator, model)
   for remote in asked { expect_answers(estimator, model, remote) }
 }
@@ -170,6 +240,7 @@ fn random_options(edit rng: random.Rng) -> Options {
     remote_tick: rng.below(3),
     max_drift_ppm: [none, none, none, some(0), some(250_000), some(million)][rng.below(6)],
     max_wander_ppb: [million, 100 * million, 500 * million, billion][rng.below(4)],
+    history: [1, 2, 3, 5, 64][rng.below(5)],
   }
 }
 
@@ -194,7 +265,7 @@ test "long epochs give the model's answers" (seed: u32) {
   bend = rng.below(9) - 4
   spread = [2, 8, 30][rng.below(3)]
   var estimator = Estimator.new(options), model = Model { options }
-  for round in 0..12 {
+  for round in 0..16 {
     remote = 5 * round - 40 + rng.below(spread)
     local = remote + max(remote, 0) * bend / 10
     held = rng.below(4) - min(options.remote_tick, 1)
@@ -212,7 +283,13 @@ test "long epochs give the model's answers" (seed: u32) {
 
 // Small numbers make ties.
 test "every three exchanges in a tiny world give the model's answers" {
-  options = Options { local_tick: 0, remote_tick: 0, max_wander_ppb: billion }
+  options = Options {
+    local_tick: 0,
+    remote_tick: 0,
+    max_wander_ppb: billion,
+    history: each(1, 2, 3),
+  }
+
   var estimator = Estimator.new(options), model = Model { options }
   for _ in 0..3 {
     remote = each(0..3)
