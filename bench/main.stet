@@ -1,5 +1,5 @@
 // Times the package on a typical link, and on the worst ones for the size of its hulls.
-import clock_drift { Estimator, Exchange }
+import clock_drift { Estimator, Exchange, Options }
 import random
 
 const count = 1_000_000
@@ -21,8 +21,8 @@ fn curved(round: Int) -> Exchange {
   exchange(round, delay, delay)
 }
 
-fn time(name: Str, exchanges: [Exchange]) {
-  var estimator = Estimator.new(), most_points = 0, converted = 0
+fn time(name: Str, exchanges: [Exchange], options: Options = Options {}) {
+  var estimator = Estimator.new(options), most_points = 0, converted = 0
   start = Clock.monotonic()
   for each in exchanges {
     _ = estimator.add(each)
@@ -41,7 +41,9 @@ fn time(name: Str, exchanges: [Exchange]) {
 fn main() {
   var rng = random.new(1)
   jitter = second / 50
-  time("random", List.filled_by(count, i => exchange(i, rng.below(jitter), rng.below(jitter))))
+  typical = List.filled_by(count, i => exchange(i, rng.below(jitter), rng.below(jitter)))
+  time("random", typical)
+  time("random, with a wander limit", typical, Options { max_wander_ppb: 2000 })
   time("curved", List.filled_by(count, curved))
 
   var shuffled = List.filled_by(count / 20, i => curved(i * 20))
