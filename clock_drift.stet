@@ -11,6 +11,7 @@ pub module
 must only panic explicitly
 
 import ./fit/corridor { Corridor, Message }
+import ./fit/fence { max_height }
 import ./fit/geometry { Coordinate, Point, Slope, SlopeRange }
 import ./fit/region { Region }
 import ./fit/wander { Wander }
@@ -211,7 +212,15 @@ pub fn Estimator.to_local(self, remote: Int) -> Interval? fails OutOfRange {
   }
 
   reading = checked(remote)
-  interval(try @fit.lowest_at(reading), try @fit.highest_at(reading + @options.remote_tick))
+  low = try @fit.lowest_at(reading)
+  high = try @fit.highest_at(reading + @options.remote_tick)
+  prove every line: Line {
+    if @considers(line) { line.run > 0 and low <= high }
+  } by {
+    mul_nonnegative(line.rise, @options.remote_tick)
+  }
+
+  interval(low, high)
 }
 
 // What local time minus remote time can be, at the instant when the remote time is exactly this.
@@ -358,6 +367,10 @@ fn Fit.add(edit self, request: Point, reply: Point, arrival: Coordinate) -> Mess
 }
 
 fn Fit.lowest_at(self, x: Coordinate) -> i128? {
+  claim never panics
+  claim if self is :lines(region) { result == region.lowest_at(x) }
+  claim if result is some(y) { y.abs() <= max_height }
+
   match self {
     :lines(region) => region.lowest_at(x)
     :paths(corridor) => corridor.lowest_at(x)
@@ -365,6 +378,10 @@ fn Fit.lowest_at(self, x: Coordinate) -> i128? {
 }
 
 fn Fit.highest_at(self, x: Coordinate) -> i128? {
+  claim never panics
+  claim if self is :lines(region) { result == region.highest_at(x) }
+  claim if result is some(y) { y.abs() <= max_height }
+
   match self {
     :lines(region) => region.highest_at(x)
     :paths(corridor) => corridor.highest_at(x)

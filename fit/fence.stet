@@ -3,8 +3,12 @@
 
 import ./geometry { Coordinate, Point, SlopeRange, max_coordinate, slope_between }
 import ./hull { Hull }
-import ./ratio { Factor, billion }
+import ./path { Pace, Spot }
+import ./ratio { Factor, billion, max_product, rises_no_more }
 import ./wander { Wander }
+
+// No path's height is further from 0 than this, so a time can be taken from it in an i128.
+pub const max_height = max_product + max_coordinate
 
 // The points are in no order, and no two have the same x.
 pub type Fence { pub readonly points: List<Point> }
@@ -12,6 +16,8 @@ pub type Fence { pub readonly points: List<Point> }
 pub fn Fence.new() -> Fence { Fence { points: [] } }
 
 pub fn Fence.insert(edit self, point: Point) {
+  claim every kept in @points { kept == point or (old @points).has(kept) }
+
   if @points.find_where(other => other.x == point.x) is some(at) {
     if point.y < @points[at].y { @points[at] = point }
   } else {
@@ -23,6 +29,8 @@ pub fn Fence.insert(edit self, point: Point) {
 // old if its age is over 0, and those are all on one side of the rest. The slopes are the rates at
 // which the highest path can run between the two.
 pub fn Fence.forget(edit self, age: fn(Point) -> Int, slopes: SlopeRange, wander: Wander) {
+  claim every kept in @points { (old @points).has(kept) }
+
   // From one side, ceilings limit a path just as they do a line with that rate.
   var hull = Hull.new()
   for point in @points {
@@ -45,6 +53,15 @@ pub fn Fence.forget(edit self, age: fn(Point) -> Int, slopes: SlopeRange, wander
 // The greatest height at x, rounded up, of a path that's under the fence and has these rates.
 // Returns none if there's no limit.
 pub fn Fence.highest_at(self, x: Coordinate, wander: Wander) -> i128? {
+  claim never panics
+  claim every spot: Spot {
+    if spot.x == x and wander.allows(spot.pace) and @is_cleared_from(spot) and result is some(y) {
+      spot.height <= y * spot.pace.run
+    }
+  }
+
+  claim if result is some(y) { y.abs() <= max_height }
+
   least = wander.least_rate()
   greatest = wander.greatest_rate()
 
@@ -52,8 +69,27 @@ pub fn Fence.highest_at(self, x: Coordinate, wander: Wander) -> i128? {
   // as it can to those on its right. One path can't always do both, so a pair may limit it more.
   var highest = @highest_between(x, wander.factor)
   for point in @points {
+    invariant if highest is some(y) { y.abs() <= max_height }
+    invariant every spot: Spot {
+      if spot.x == x
+          and wander.allows(spot.pace)
+          and @is_cleared_from(spot)
+          and highest is some(y) {
+        spot.height <= y * spot.pace.run
+      }
+    }
+
     rate = if point.x < x { greatest else continue } else { least }
     height = point.y + rate.times_rounded_up(x - point.x)
+    prove every spot: Spot {
+      if spot.x == x and wander.allows(spot.pace) and @is_cleared_from(spot) {
+        spot.height <= height * spot.pace.run
+      }
+    } by {
+      line = if point.x < x { spot.pace.fast_line() } else { spot.pace.slow_line() }
+      rises_no_more(line, rate, x - point.x, height - point.y)
+    }
+
     highest = min(highest else height, height)
   }
 
@@ -62,11 +98,24 @@ pub fn Fence.highest_at(self, x: Coordinate, wander: Wander) -> i128? {
 
 // The least of the limits that pairs of ceilings on either side of x put on the height there.
 fn Fence.highest_between(self, x: Coordinate, factor: Factor) -> i128? {
+  claim every spot: Spot {
+    if spot.x == x
+        and spot.pace.is_within(factor)
+        and @is_cleared_from(spot)
+        and result is some(y) {
+      spot.height <= y * spot.pace.run
+    }
+  }
+
+  claim if result is some(y) { y.abs() <= max_coordinate }
+
   // If any pair keeps a path from passing over a point, then that point's tangents do. So this is
   // Newton's method. It usually takes a few passes, and the number of bits in a Coordinate limits
   // how many, however many ceilings there are.
   var highest: i128? = none, trial = Point { x, y: max_coordinate }
   while @tangents(trial) is some((left, right)) {
+    decreases trial.y + max_coordinate
+
     height = peak_between(left, right, x, factor)
     if height > trial.y { break }
     highest = height
@@ -79,8 +128,15 @@ fn Fence.highest_between(self, x: Coordinate, factor: Factor) -> i128? {
 // The ceiling on a point's left with the steepest slope to it, and the one on its right with the
 // flattest slope from it. Returns none unless there are both.
 fn Fence.tangents(self, point: Point) -> (Point, Point)? {
+  claim if result is some((left, right)) {
+    @points.has(left) and @points.has(right) and left.x < point.x < right.x
+  }
+
   var left: Point? = none, right: Point? = none
   for other in @points {
+    invariant if left is some(best) { @points.has(best) and best.x < point.x }
+    invariant if right is some(best) { @points.has(best) and point.x < best.x }
+
     if other.x < point.x {
       best = left else other
       is_steeper = slope_between(best, point).is_less_than(slope_between(other, point))
@@ -99,8 +155,48 @@ fn Fence.tangents(self, point: Point) -> (Point, Point)? {
 // by the whole factor.
 fn peak_between(left: Point, right: Point, x: Coordinate, factor: Factor) -> i128 {
   require left.x < x < right.x
+  claim -max_coordinate <= result <= max_coordinate
+  claim every spot: Spot {
+    if spot.x == x and spot.pace.is_within(factor) and spot.clears(left) and spot.clears(right) {
+      spot.height <= result * spot.pace.run
+    }
+  } by {
+    under_peak(spot, left, right, factor, result)
+  }
 
   before = i128(x - left.x) * factor
   after = i128(right.x - x) * billion
-  left.y + (i128(right.y - left.y).mul_div(before, before + after, :ceiling) else never)
+  (lower, upper, share) = if left.y <= right.y {
+    (left, right, before)
+  } else {
+    (right, left, after)
+  }
+
+  proof mul_monotonic(share, before + after, upper.y - lower.y)
+  lower.y + (i128(upper.y - lower.y).mul_div(share, before + after, :ceiling) else never)
+}
+
+pub spec fn Fence.is_cleared_from(self, spot: Spot) -> Bool {
+  every point in @points { spot.clears(point) }
+}
+
+// The limits from the two ceilings are weighted so that the rates cancel out.
+proof fn under_peak(spot: Spot, left: Point, right: Point, factor: Factor, peak: Int) {
+  spec before = (spot.x - left.x) * factor
+  spec after = (right.x - spot.x) * billion
+
+  require left.x < spot.x < right.x,
+    spot.pace.is_within(factor),
+    spot.clears(left),
+    spot.clears(right)
+  require (right.y - left.y) * before <= (peak - left.y) * (before + after)
+
+  claim spot.height <= peak * spot.pace.run
+
+  Pace { slowest, fastest, run } = spot.pace
+  mul_monotonic(spot.height, left.y * run + fastest * (spot.x - left.x), after)
+  mul_monotonic(spot.height, right.y * run - slowest * (right.x - spot.x), before)
+  mul_monotonic(fastest * billion, slowest * factor, (spot.x - left.x) * (right.x - spot.x))
+  mul_monotonic((right.y - left.y) * before, (peak - left.y) * (before + after), run)
+  prove spot.height * (before + after) <= peak * run * (before + after)
 }

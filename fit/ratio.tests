@@ -3,7 +3,7 @@ import big
 const far = 2 * max_coordinate
 
 fn scaled(rise: Int, run: Int, multiplier: Int, divisor: Int) -> Ratio {
-  Ratio.scaled(Slope { rise, run }, multiplier, divisor)
+  Ratio { slope: Slope { rise, run }, multiplier, divisor }
 }
 
 fn fraction(rise: Int, run: Int) -> Fraction { Fraction { rise, run } }
@@ -30,7 +30,7 @@ test "a ratio that fits in two Ints is its own neighbor, in its lowest terms" {
     (scaled(1000, 1000, billion, 1_100_000_000), fraction(10, 11)),
     (scaled(far, far, 2 * billion, billion), fraction(2, 1)),
     (scaled(0, 7, billion, billion), fraction(0, 1)),
-    (Ratio { rise: Int.max_value(), run: 1 }, fraction(Int.max_value(), 1)),
+    (scaled(Int.max_value() / 7 * 4, 1, 1_750_000_000, billion), fraction(Int.max_value(), 1)),
   )
 
   expect ratio.neighbors() == (lowest, lowest)
@@ -56,8 +56,8 @@ test "the neighbors are the nearest, and differ by under 1 part in 10^18" (
 ) {
   ratio = scaled(rise, run, multiplier, divisor)
   (below, above) = ratio.neighbors()
-  expect product(below.rise, ratio.run).compare(product(ratio.rise, below.run)) <= 0
-  expect product(above.rise, ratio.run).compare(product(ratio.rise, above.run)) >= 0
+  expect product(below.rise, ratio.run()).compare(product(ratio.rise(), below.run)) <= 0
+  expect product(above.rise, ratio.run()).compare(product(ratio.rise(), above.run)) >= 0
   if below == above { return }
 
   // Then any fraction between the two has terms that are at least the sums of theirs.

@@ -2,7 +2,8 @@
 // slowest to its fastest. So a floor and a later ceiling show how slow it has to get at some
 // moment, and a ceiling and a later floor show how fast.
 
-import ./geometry { Point, SlopeRange }
+import ./geometry { Point, Slope, SlopeRange }
+import ./path { Pace }
 import ./ratio { Factor, Ratio, billion }
 
 pub type Wander {
@@ -13,16 +14,36 @@ pub type Wander {
   pub readonly slowest: SlopeRange,
   pub readonly fastest: SlopeRange,
 }
+  claim never_falls(@slowest) and never_falls(@fastest)
 
 pub fn Wander.new(factor: Factor, slopes: SlopeRange) -> Wander {
+  proved require never_falls(slopes)
+
   Wander { factor, slowest: slopes, fastest: slopes }
 }
 
 // Keeps the rates at which a path can pass on or under the ceiling, and on or over every floor.
 // Returns none if that leaves no path. It does as well for a mirrored floor and the ceilings.
 pub fn Wander.narrowed(self, ceiling: Point, mirrored_floors: [Point]) -> Wander? {
+  claim every pace: Pace {
+    (result is some(wander) and wander.allows(pace))
+      == (@allows(pace) and every mirrored in mirrored_floors {
+        pace.can_pass_between(ceiling, mirrored.mirrored())
+      })
+  }
+
   var slowest = @slowest, fastest = @fastest
-  for mirrored in mirrored_floors {
+  for done, mirrored in mirrored_floors {
+    invariant never_falls(slowest) and never_falls(fastest)
+    invariant every pace: Pace {
+      (slowest.allows(pace.slow_line()) and fastest.allows(pace.fast_line()))
+        == (@slowest.allows(pace.slow_line())
+          and @fastest.allows(pace.fast_line())
+          and every i in 0..done {
+            pace.can_pass_between(ceiling, mirrored_floors[i].mirrored())
+          })
+    }
+
     floor = mirrored.mirrored()
     if floor.x < ceiling.x {
       slowest = try slowest.narrowed(ceiling, floor)
@@ -31,21 +52,43 @@ pub fn Wander.narrowed(self, ceiling: Point, mirrored_floors: [Point]) -> Wander
     }
   }
 
-  if slowest.high is some(high) and Ratio.scaled(high, @factor, billion).is_less_than(fastest.low) {
-    return none
-  }
+  if slowest.high is some(high) and @sped_up(high).is_less_than(fastest.low) { return none }
 
   Wander { factor: @factor, slowest, fastest }
 }
 
 // The least rate that any path has at any moment.
 pub fn Wander.least_rate(self) -> Ratio {
-  rate = Ratio.scaled(@fastest.low, billion, @factor)
+  claim every pace: Pace {
+    if @allows(pace) { result.is_at_most(pace.slow_line()) }
+  }
+
+  rate = Ratio { slope: @fastest.low, multiplier: billion, divisor: @factor }
   if rate.is_less_than(@slowest.low) { Ratio.of(@slowest.low) } else { rate }
 }
 
 // The greatest rate that any path has at any moment, or none if there's no limit.
 pub fn Wander.greatest_rate(self) -> Ratio? {
-  rate = Ratio.scaled(try @slowest.high, @factor, billion)
+  claim every pace: Pace {
+    if @allows(pace) and result is some(rate) { rate.is_at_least(pace.fast_line()) }
+  }
+
+  rate = @sped_up(try @slowest.high)
   if @fastest.high is some(high) and not rate.is_less_than(high) { Ratio.of(high) } else { rate }
+}
+
+fn Wander.sped_up(self, slope: Slope) -> Ratio {
+  require slope.rise >= 0
+
+  Ratio { slope, multiplier: @factor, divisor: billion }
+}
+
+pub spec fn Wander.allows(self, pace: Pace) -> Bool {
+  @slowest.allows(pace.slow_line())
+    and @fastest.allows(pace.fast_line())
+    and pace.is_within(@factor)
+}
+
+pub spec fn never_falls(slopes: SlopeRange) -> Bool {
+  slopes.low.rise >= 0 and if slopes.high is some(high) { high.rise >= 0 }
 }

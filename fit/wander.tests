@@ -1,5 +1,3 @@
-import ./geometry { Slope }
-
 const rising = SlopeRange { low: Slope { rise: 0, run: 1 }, high: none }
 
 const within_5_percent = SlopeRange {
