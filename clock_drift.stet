@@ -13,6 +13,7 @@ must only panic explicitly
 import ./fit/corridor { Corridor, Message }
 import ./fit/fence { max_height }
 import ./fit/geometry { Coordinate, Point, Slope, SlopeRange }
+import ./fit/path as paths
 import ./fit/region { Region }
 import ./fit/wander { Wander }
 
@@ -96,6 +97,10 @@ pub fn Estimator.new(options: Options = Options {}) -> Estimator {
     every line: Line { result.considers(line) == options.permits(line) }
   }
 
+  claim if not options.is_straight() {
+    every path: Path { result.considers_path(path) == options.permits_path(path) }
+  }
+
   fit: Fit = if options.max_wander_ppb == 0 {
     :lines(Region.new(options.slopes()))
   } else {
@@ -111,6 +116,10 @@ pub fn Estimator.add(edit self, exchange: Exchange) -> Outcome fails OutOfRange 
   // A new epoch keeps the request if that showed the jump, and doesn't contradict the reply.
   spec keeps_request = not (old self).explains_request(exchange) and any line: Line {
     (old @options).permits(line) and exchange.fits(line, old @options)
+  }
+
+  spec request_fitted_a_path = any path: Path {
+    (old self).considers_path(path) and exchange.request_fits_path(path, old @options)
   }
 
   claim never panics except [too_many_epochs]
@@ -147,6 +156,27 @@ pub fn Estimator.add(edit self, exchange: Exchange) -> Outcome fails OutOfRange 
           } else {
             exchange.reply_fits(line, @options)
           })
+    }
+  }
+
+  // With a wander limit, an exchange that a path fits begins no epoch, and doesn't rule it out.
+  claim if succeeds {
+    every path: Path {
+      if (old self).considers_path(path) and exchange.fits_path(path, @options) {
+        result == :same_epoch and @considers_path(path)
+      }
+    }
+  }
+
+  // A new epoch's paths are limited by nothing but this exchange, and only by its reply if its
+  // request fitted an old path.
+  claim if not @options.is_straight() and succeeds and result == :new_epoch {
+    every path: Path {
+      if @options.permits_path(path)
+          and exchange.reply_fits_path(path, @options)
+          and (exchange.request_fits_path(path, @options) or request_fitted_a_path) {
+        @considers_path(path)
+      }
     }
   }
 
@@ -211,6 +241,14 @@ pub fn Estimator.to_local(self, remote: Int) -> Interval? fails OutOfRange {
     }
   }
 
+  claim if succeeds and result is some(local) {
+    every path: Path {
+      if @considers_path(path) {
+        path.is_over(remote, local.low) and path.is_under(remote + @options.remote_tick, local.high)
+      }
+    }
+  }
+
   reading = checked(remote)
   low = try @fit.lowest_at(reading)
   high = try @fit.highest_at(reading + @options.remote_tick)
@@ -253,6 +291,14 @@ pub fn Estimator.offset_at(self, remote: Int) -> Interval? fails OutOfRange {
     }
   }
 
+  claim if succeeds and result is some(offset) {
+    every path: Path {
+      if @considers_path(path) {
+        path.is_over(remote, remote + offset.low) and path.is_under(remote, remote + offset.high)
+      }
+    }
+  }
+
   time = checked(remote)
   interval(try @fit.lowest_at(time) - time, try @fit.highest_at(time) - time)
 }
@@ -281,6 +327,15 @@ pub fn Estimator.rates(self) -> RateRange {
       every rate: Int {
         any line: Line { @considers(line) and line.rise > rate * line.run }
       }
+    }
+  }
+
+  claim every path: Path {
+    if @considers_path(path) {
+      result.low.local * path.pace.run <= path.pace.slowest * result.low.remote
+        and if result.high is some(high) {
+          path.pace.fastest * high.remote <= high.local * path.pace.run
+        }
     }
   }
 
@@ -332,6 +387,15 @@ pub fn Estimator.drift_ppb(self) -> Interval? {
     }
   }
 
+  claim if result is some(drift) {
+    every path: Path {
+      if @considers_path(path) {
+        drifts_at_least(path.pace.slow_line(), drift.low)
+          and drifts_at_most(path.pace.fast_line(), drift.high)
+      }
+    }
+  }
+
   match @fit {
     :lines(region) => {
       proof region.reaches_its_slopes()
@@ -369,6 +433,7 @@ fn Fit.add(edit self, request: Point, reply: Point, arrival: Coordinate) -> Mess
 fn Fit.lowest_at(self, x: Coordinate) -> i128? {
   claim never panics
   claim if self is :lines(region) { result == region.lowest_at(x) }
+  claim if self is :paths(corridor) { result == corridor.lowest_at(x) }
   claim if result is some(y) { y.abs() <= max_height }
 
   match self {
@@ -380,6 +445,7 @@ fn Fit.lowest_at(self, x: Coordinate) -> i128? {
 fn Fit.highest_at(self, x: Coordinate) -> i128? {
   claim never panics
   claim if self is :lines(region) { result == region.highest_at(x) }
+  claim if self is :paths(corridor) { result == corridor.highest_at(x) }
   claim if result is some(y) { y.abs() <= max_height }
 
   match self {
@@ -443,6 +509,14 @@ fn first_corridor(
   reply: Point,
   arrival: Coordinate,
 ) -> Corridor {
+  claim every path: Path {
+    if options.permits_path(path)
+        and path.is_under(reply.x, reply.y)
+        and if request is some(floor) { path.is_over(floor.x, floor.y) } {
+      result.has(path)
+    }
+  }
+
   var corridor = Corridor.new(options.wander(), options.history)
   if request is some(floor) and corridor.add(floor, reply, arrival) is none { return corridor }
   Corridor.under(options.wander(), options.history, reply)
@@ -452,6 +526,11 @@ fn first_corridor(
 
 // A way in which two steady clocks can be related: local = (rise * remote + base) / run.
 pub type Line = geometry.Line
+
+// A way in which two clocks can be related if the rate wanders. It gives the local time at each
+// whole remote time, and bounds on the rate.
+pub type Path = paths.Path
+pub type Pace = paths.Pace
 
 pub spec fn is_in_range(timestamp: Int) -> Bool { -max_timestamp <= timestamp <= max_timestamp }
 
@@ -467,6 +546,11 @@ pub spec fn Options.is_straight(self) -> Bool { @max_wander_ppb == 0 }
 // Whether the rate is fixed, and a line is among those that the answers have to cover.
 pub spec fn Estimator.considers(self, line: Line) -> Bool {
   @fit is :lines(region) and region.has(line)
+}
+
+// The same for a path, if the rate may wander.
+pub spec fn Estimator.considers_path(self, path: Path) -> Bool {
+  @fit is :paths(corridor) and corridor.has(path)
 }
 
 // Whether the exchange's request, taken by itself, fits some line of this epoch.
@@ -508,6 +592,30 @@ pub spec fn Exchange.request_fits(self, line: Line, options: Options) -> Bool {
 
 pub spec fn Exchange.reply_fits(self, line: Line, options: Options) -> Bool {
   line.is_under(@remote_sent, @local_received + options.local_tick)
+}
+
+// These say the same of a path.
+
+pub spec fn Options.permits_path(self, path: Path) -> Bool {
+  path.keeps_its_pace()
+    and @permits(path.pace.slow_line())
+    and @permits(path.pace.fast_line())
+    and path.pace.fastest * 1_000_000_000 <= path.pace.slowest * (1_000_000_000 + @max_wander_ppb)
+}
+
+pub spec fn Exchange.fits_path(self, path: Path, options: Options) -> Bool {
+  @local_sent <= @local_received + options.local_tick
+    and @remote_received <= @remote_sent + options.remote_tick
+    and @request_fits_path(path, options)
+    and @reply_fits_path(path, options)
+}
+
+pub spec fn Exchange.request_fits_path(self, path: Path, options: Options) -> Bool {
+  path.is_over(@remote_received + options.remote_tick, @local_sent)
+}
+
+pub spec fn Exchange.reply_fits_path(self, path: Path, options: Options) -> Bool {
+  path.is_under(@remote_sent, @local_received + options.local_tick)
 }
 
 spec fn can_meet_both(slopes: SlopeRange, floor: Point, ceiling: Point) -> Bool {

@@ -4,6 +4,7 @@
 import ./fence { Fence }
 import ./geometry { Coordinate, Point }
 import ./history { Count, History }
+import ./path { Path }
 import ./wander { Wander }
 
 pub type Message = request | reply
@@ -18,6 +19,10 @@ pub type Corridor {
 }
 
 pub fn Corridor.new(wander: Wander, history: Count) -> Corridor {
+  claim every path: Path {
+    result.has(path) == (path.keeps_its_pace() and wander.allows(path.pace))
+  }
+
   Corridor {
     wander,
     ceilings: Fence.new(),
@@ -28,6 +33,12 @@ pub fn Corridor.new(wander: Wander, history: Count) -> Corridor {
 
 // A corridor with one ceiling and no floor.
 pub fn Corridor.under(wander: Wander, history: Count, reply: Point) -> Corridor {
+  claim every path: Path {
+    if path.keeps_its_pace() and wander.allows(path.pace) and path.is_under(reply.x, reply.y) {
+      result.has(path)
+    }
+  }
+
   var corridor = Corridor.new(wander, history)
   corridor.ceilings.insert(reply)
   corridor
@@ -36,6 +47,15 @@ pub fn Corridor.under(wander: Wander, history: Count, reply: Point) -> Corridor 
 // Adds a request's floor and its reply's ceiling. If that would leave no path, it changes nothing,
 // and returns the first of them that doesn't fit. The arrival is the request's remote timestamp.
 pub fn Corridor.add(edit self, request: Point, reply: Point, arrival: Coordinate) -> Message? {
+  claim every path: Path {
+    if (old self).has(path) and path.is_over(request.x, request.y) {
+      result is not some(:request)
+        and if path.is_under(reply.x, reply.y) { result is none and @has(path) }
+    }
+  } by {
+    (old self).lets_through(path, request, reply)
+  }
+
   mirrored_request = request.mirrored()
   var wander = @wander.narrowed(mirrored_request, @ceilings.points) else return :request
   wander = wander.narrowed(reply, @mirrored_floors.points) else return :reply
@@ -58,11 +78,64 @@ pub fn Corridor.add(edit self, request: Point, reply: Point, arrival: Coordinate
 }
 
 // The greatest height of any path at x, rounded up, or none if there's no limit.
-pub fn Corridor.highest_at(self, x: Coordinate) -> i128? { @ceilings.highest_at(x, @wander) }
+pub fn Corridor.highest_at(self, x: Coordinate) -> i128? {
+  claim every path: Path {
+    if @has(path) and result is some(y) { path.is_under(x, y) }
+  } by {
+    prove every point in @ceilings.points { path.spot(x).clears(point) } by {
+      path.clears_from(x, point)
+    }
+
+    prove @ceilings.is_cleared_from(path.spot(x))
+  }
+
+  @ceilings.highest_at(x, @wander)
+}
 
 // The least height of any path at x, rounded down, or none if there's no limit.
 pub fn Corridor.lowest_at(self, x: Coordinate) -> i128? {
+  claim every path: Path {
+    if @has(path) and result is some(y) { path.is_over(x, y) }
+  } by {
+    prove every point in @mirrored_floors.points { path.spot(x).mirrored().clears(point) } by {
+      path.clears_in_the_mirror(x, point.mirrored())
+    }
+
+    prove @mirrored_floors.is_cleared_from(path.spot(x).mirrored())
+  }
+
   -(try @mirrored_floors.highest_at(-x, @wander))
 }
 
 pub fn Corridor.point_count(self) -> Int { @ceilings.points.size + @mirrored_floors.points.size }
+
+pub spec fn Corridor.has(self, path: Path) -> Bool {
+  path.keeps_its_pace()
+    and @wander.allows(path.pace)
+    and (every point in @ceilings.points { path.is_under(point.x, point.y) })
+    and every point in @mirrored_floors.points { path.is_over(-point.x, -point.y) }
+}
+
+// A path that fits a message has rates at which it can pass between that and each opposite point.
+proof fn Corridor.lets_through(self, path: Path, request: Point, reply: Point) {
+  require @has(path), path.is_over(request.x, request.y)
+  claim every point in @ceilings.points {
+    path.pace.can_pass_between(request.mirrored(), point.mirrored())
+  } by {
+    path.passes_between(point, request)
+  }
+
+  claim if path.is_under(reply.x, reply.y) {
+    every point in @mirrored_floors.points { path.pace.can_pass_between(reply, point.mirrored()) }
+  } by {
+    prove every point in @mirrored_floors.points {
+      path.pace.can_pass_between(reply, point.mirrored())
+    } by {
+      path.passes_between(reply, point.mirrored())
+    }
+  }
+
+  claim if path.is_under(reply.x, reply.y) { path.pace.can_pass_between(reply, request) } by {
+    path.passes_between(reply, request)
+  }
+}

@@ -41,7 +41,7 @@ pub spec fn Path.keeps_its_pace(self) -> Bool {
 }
 
 // A path's average rate is from its slowest to its fastest.
-pub proof fn Path.rises(self, from: Coordinate, to: Coordinate) {
+internal proof fn Path.rises(self, from: Coordinate, to: Coordinate) {
   require @keeps_its_pace(), from <= to
   claim @pace.slowest * (to - from) <= @height_at(to) - @height_at(from)
   claim @height_at(to) - @height_at(from) <= @pace.fastest * (to - from)
@@ -53,7 +53,7 @@ pub proof fn Path.rises(self, from: Coordinate, to: Coordinate) {
 // Where a path is at one x. Unlike a whole path, that's easy to mirror.
 pub spec data Spot { pace: Pace, x: Int, height: Int }
 
-pub spec fn Path.spot(self, x: Int) -> Spot { Spot { pace: @pace, x, height: @height_at(x) } }
+internal spec fn Path.spot(self, x: Int) -> Spot { Spot { pace: @pace, x, height: @height_at(x) } }
 
 pub spec fn Spot.mirrored(self) -> Spot { Spot { pace: @pace, x: -@x, height: -@height } }
 
@@ -66,21 +66,21 @@ pub spec fn Spot.clears(self, ceiling: Point) -> Bool {
   }
 }
 
-pub proof fn Path.clears_from(self, x: Coordinate, ceiling: Point) {
+internal proof fn Path.clears_from(self, x: Coordinate, ceiling: Point) {
   require @keeps_its_pace(), @is_under(ceiling.x, ceiling.y)
   claim @spot(x).clears(ceiling)
 
   @rises(min(x, ceiling.x), max(x, ceiling.x))
 }
 
-pub proof fn Path.clears_in_the_mirror(self, x: Coordinate, floor: Point) {
+internal proof fn Path.clears_in_the_mirror(self, x: Coordinate, floor: Point) {
   require @keeps_its_pace(), @is_over(floor.x, floor.y)
   claim @spot(x).mirrored().clears(floor.mirrored())
 
   @rises(min(x, floor.x), max(x, floor.x))
 }
 
-pub proof fn Path.passes_between(self, ceiling: Point, floor: Point) {
+internal proof fn Path.passes_between(self, ceiling: Point, floor: Point) {
   require @keeps_its_pace(), @is_under(ceiling.x, ceiling.y), @is_over(floor.x, floor.y)
   claim @pace.can_pass_between(ceiling, floor)
   claim @pace.can_pass_between(floor.mirrored(), ceiling.mirrored())

@@ -25,6 +25,11 @@ pub fn Ratio.times_rounded_down(self, scale: Distance) -> i128 {
   claim never panics
   claim result * @run() <= @rise() * scale < (result + 1) * @run()
   claim -max_product <= result <= max_product
+  claim every line: Line {
+    if line.run > 0 and scale >= 0 and @is_at_most(line) { result * line.run <= line.rise * scale }
+  } by {
+    rises_no_more(line, self, -scale, -result)
+  }
 
   // The whole product can take over 128 bits, so it's divided before the multiplier comes in.
   product = i128(@slope.rise) * scale
@@ -42,6 +47,11 @@ pub fn Ratio.times_rounded_up(self, scale: Distance) -> i128 {
   claim never panics
   claim (result - 1) * @run() < @rise() * scale <= result * @run()
   claim -max_product <= result <= max_product
+  claim every line: Line {
+    if line.run > 0 and scale >= 0 and @is_at_least(line) { line.rise * scale <= result * line.run }
+  } by {
+    rises_no_more(line, self, scale, result)
+  }
 
   -@times_rounded_down(-scale)
 }
@@ -60,6 +70,18 @@ pub data Fraction { rise: Int, run: Int } where rise >= 0 and run >= 0
 pub fn Ratio.neighbors(self) -> (Fraction, Fraction) {
   claim result.0.run > 0 and result.0.rise * @run() <= @rise() * result.0.run
   claim @rise() * result.1.run <= result.1.rise * @run()
+
+  claim every line: Line {
+    if line.run > 0 and @is_at_most(line) { result.0.rise * line.run <= line.rise * result.0.run }
+  } by {
+    rises_no_more(line, self, -result.0.run, -result.0.rise)
+  }
+
+  claim every line: Line {
+    if line.run > 0 and @is_at_least(line) { line.rise * result.1.run <= result.1.rise * line.run }
+  } by {
+    rises_no_more(line, self, result.1.run, result.1.rise)
+  }
 
   // This is Euclid's algorithm, which closes in on the ratio from both sides. Each gap is a
   // fraction's distance from the ratio, times both of their runs.
