@@ -1,8 +1,11 @@
 // The promises about a whole run, in terms of what really happened to the messages. This file is
-// only here for its proofs.
+// only here for its proofs. It has those for a wander limit of 0, and its part has the rest.
+
+part proved_wander
 
 import ./clock_drift { Estimator, Exchange, Interval, Options, RateRange }
-import ./fit/geometry { Line }
+import ./fit/geometry { Coordinate, Line, max_coordinate }
+import ./fit/path { Pace, Path }
 
 // Two steady clocks. An instant is a true remote time, counted in parts that can be as fine as you
 // like.
