@@ -252,6 +252,8 @@ pub fn Estimator.to_local(self, remote: Int) -> Interval? fails OutOfRange {
   reading = checked(remote)
   low = try @fit.lowest_at(reading)
   high = try @fit.highest_at(reading + @options.remote_tick)
+
+  // The ends are in order, so if one is beyond an Int, some line is too.
   prove every line: Line {
     if @considers(line) { line.run > 0 and low <= high }
   } by {
@@ -300,7 +302,15 @@ pub fn Estimator.offset_at(self, remote: Int) -> Interval? fails OutOfRange {
   }
 
   time = checked(remote)
-  interval(try @fit.lowest_at(time) - time, try @fit.highest_at(time) - time)
+  low = try @fit.lowest_at(time)
+  high = try @fit.highest_at(time)
+
+  // As in to_local, the ends are in order.
+  prove every line: Line {
+    if @considers(line) { line.run > 0 and low <= high }
+  }
+
+  interval(low - time, high - time)
 }
 
 // The rates of the lines or paths that fit. The two clocks needn't count in the same unit. A path's
