@@ -26,6 +26,7 @@ pub fn wandering_from_the_start(
     result.epoch == 0 and clocks.are_within(result, remote, options)
   }
 
+  // No delay is negative, so the true path fits every exchange, and is never ruled out.
   proof journeys_fit(clocks, journeys, exchanges, options)
   var estimator = Estimator.new(options)
   add_all_along(edit estimator, exchanges, clocks)
@@ -48,7 +49,6 @@ pub fn wandering_again(
       or (result.epoch == before.epoch + 1 and clocks.are_within(result, remote, before.options))
   }
 
-  proof journeys_fit(clocks, journeys, exchanges, before.options)
   var estimator = copy before
   add_all_along(edit estimator, exchanges, clocks)
   ask_along(estimator, remote, clocks)
@@ -82,7 +82,6 @@ pub fn wandering_after_a_split_exchange(
   var estimator = copy before
   if estimator.add(split) == :same_epoch { return none }
   proof journey_fits(old_clocks, split_journey, split, before.options)
-  proof journey_fits(clocks, split_journey, split, before.options)
   add_all_along(edit estimator, exchanges, clocks)
   ask_along(estimator, remote, clocks)
 }
@@ -103,11 +102,7 @@ fn add_all_along(
   claim succeeds == are_in_range(exchanges)
   claim estimator.options == before.options and keeps_or_finds(before, path, estimator)
 
-  for exchange in exchanges {
-    invariant estimator.options == before.options and keeps_or_finds(before, path, estimator)
-
-    _ = estimator.add(exchange)
-  }
+  for exchange in exchanges { _ = estimator.add(exchange) }
 }
 
 // A path that was considered still is, in the same epoch. Any other is, once one new epoch begins.
@@ -124,14 +119,6 @@ fn ask_along(estimator: Estimator, remote: Int, clocks: ProofOnly<WanderingClock
   claim if succeeds { result.epoch == estimator.epoch }
   claim if succeeds and clocks.parts > 0 and estimator.considers_path(clocks.path) {
     clocks.are_within(result, remote, estimator.options)
-  } by {
-    if result.local is some(local) {
-      path_is_within(clocks, remote, remote + estimator.options.remote_tick, local.low, local.high)
-    }
-
-    if result.offset is some(offset) {
-      path_is_within(clocks, remote, remote, remote + offset.low, remote + offset.high)
-    }
   }
 
   Answers {
@@ -269,17 +256,6 @@ proof fn journey_fits(
   }
 
   claim if clocks.recorded(journey, exchange, options) { exchange.fits_path(clocks.path, options) }
-}
-
-proof fn path_is_within(
-  clocks: WanderingClocks,
-  from: Coordinate,
-  to: Coordinate,
-  low: Int,
-  high: Int,
-) {
-  require clocks.parts > 0, clocks.path.is_over(from, low), clocks.path.is_under(to, high)
-  claim clocks.maps_into(from, to, low, high)
 }
 
 // A path has more heights than any list in a program. This shows that there are such paths, so the

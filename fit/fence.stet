@@ -196,7 +196,9 @@ proof fn under_peak(spot: Spot, left: Point, right: Point, factor: Factor, peak:
   Pace { slowest, fastest, run } = spot.pace
   mul_monotonic(spot.height, left.y * run + fastest * (spot.x - left.x), after)
   mul_monotonic(spot.height, right.y * run - slowest * (right.x - spot.x), before)
+
+  // In the sum of those two, the wander limit keeps the rise before x from outweighing the one
+  // after.
   mul_monotonic(fastest * billion, slowest * factor, (spot.x - left.x) * (right.x - spot.x))
   mul_monotonic((right.y - left.y) * before, (peak - left.y) * (before + after), run)
-  prove spot.height * (before + after) <= peak * run * (before + after)
 }

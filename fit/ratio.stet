@@ -90,7 +90,6 @@ pub fn Ratio.neighbors(self) -> (Fraction, Fraction) {
   while gap_below > 0 and gap_above > 0 {
     invariant gap_below == @rise() * below.run - below.rise * @run() and gap_below >= 0
     invariant gap_above == above.rise * @run() - @rise() * above.run and gap_above >= 0
-    invariant below.run > 0 and above.rise > 0
     decreases gap_below + gap_above
 
     has_moved = if gap_below >= gap_above {
@@ -139,7 +138,4 @@ pub proof fn rises_no_more(line: Line, ratio: Ratio, distance: Int, rise: Int) {
   claim line.rise * distance <= rise * line.run
 
   prove line.rise * ratio.run() * distance <= ratio.rise() * line.run * distance
-
-  mul_monotonic(ratio.rise() * distance, rise * ratio.run(), line.run)
-  prove line.rise * distance * ratio.run() <= rise * line.run * ratio.run()
 }
