@@ -28,5 +28,5 @@ A path is a way in which local time can run against remote time. Its rate is nev
 - One exchange adds at most 1 to `epoch`, which starts at 0.
 - A remote time is old once at least `history` of the epoch's requests have a later arrival timestamp, and an exchange is old if either of its remote timestamps is. That's judged before the exchange's own request is counted.
 - An old exchange that begins no epoch changes nothing, so its request doesn't count toward the history. Nor does a request that a new epoch left out.
-- A request's point stands a tick after its arrival timestamp, and is old once that time is.
+- A request's point stands a tick after its arrival timestamp, and is old once that time is. So a remote tick that spans many polls keeps a point for each of them, which rule 4 needs.
 - A tick can be up to 10^17, `max_drift_ppm` up to 1,000,000, and the wander limit up to 1,000,000,000. None can be negative, and the history is at least 1. A value outside those ranges is the caller's bug, and panics.

@@ -28,11 +28,11 @@ demo/main.stet polls a simulated sensor whose clock drifts and then jumps. Build
 | Call | What it gives |
 |-|-|
 | `Estimator.new(options)` | An estimator with no exchanges. The options can be left out. |
-| `add(exchange)` | `:same_epoch`, or `:new_epoch` if no line fits any longer. An epoch's exchanges may come in any order. |
+| `add(exchange)` | `:same_epoch`, or `:new_epoch` if no line or path fits any longer. An epoch's exchanges may come in any order. |
 | `to_local(remote)` | The local times at which the remote clock can have shown that reading. |
 | `offset_at(remote)` | What local minus remote time can be at that remote time. |
 | `drift_ppb()` | How much faster the local clock can be running, in parts per billion. |
-| `rates()` | The least and greatest local time per unit of remote time, as exact fractions. |
+| `rates()` | The least and greatest local time per unit of remote time, as fractions. They're exact, unless a wander limit makes one too long. |
 | `epoch`, `point_count()` | How many jumps were noticed, and how many points are kept. |
 
 An `Interval` includes both `low` and `high`, which are rounded outward. It's none until the epoch's exchanges limit both ends to numbers that fit in an Int. That usually takes two whole exchanges, or one if you set `max_drift_ppm`.
@@ -43,18 +43,51 @@ Timestamps are integers in any unit. The two clocks may use different ones, but 
 |-|-|-|
 | `local_tick`, `remote_tick` | 1 | A reading `t` means a true time from `t` to `t + tick`. For nanoseconds from a clock that steps every millisecond, use 1,000,000. Use 0 for exact times. |
 | `max_drift_ppm` | none | The most that the local clock can gain or lose against the remote one. Set it if you know it, since early intervals are then much narrower and early jumps get noticed. Leave it out if the clocks use different units, or steady ones will seem to jump. |
+| `max_wander_ppb` | 0 | How much more the fastest rate in an epoch can be than the slowest, in parts per billion, up to 1,000,000,000. With 0, the rate is fixed. |
+| `history` | 64 | How many requests have to arrive after a remote time for it to be old, from 1 up. It only matters with a wander limit. |
+
+## A rate that wanders
+A crystal's rate changes with its temperature, so over hours no straight line fits. With a wander limit, local time may follow any unbroken *path* against remote time whose fastest rate in the epoch is at most its slowest times (1 + `max_wander_ppb` / 10^9). The rate may change gradually or at once. It's never negative, and always keeps to `max_drift_ppm`. Since the limit is a ratio, it also suits clocks with different units.
+
+Times and offsets then cover every path that fits, and the drift and the rates cover every moment of every such path. So however long you poll, the drift's range doesn't get much narrower than the limit, unless `max_drift_ppm` makes it.
+
+The rates are in their lowest terms. If one doesn't fit in two Ints, it's rounded outward to the nearest fraction that does, which changes it by less than 1 part in 10^18. At the extremes, a `low` under 1 / (2^63 - 1) becomes 0, and a `high` over 2^63 - 1 becomes none. The other answers are worked out from the exact rates.
+
+A remote time is *old* once at least `history` of the epoch's requests have a later arrival timestamp, and an exchange is old if either of its remote timestamps is.
+- Exchanges that grow old still count in full toward noticing jumps, the drift, the rates, and answers about times that aren't old.
+- An answer about an old time still covers every path. It may be wider than necessary, but no wider than the exchanges that aren't old would give alone.
+- An exchange that's already old when you add it begins a new epoch if no path fits it together with those that aren't old, as when the peer restarts, and never if it fits the whole epoch. If it begins none, it's ignored.
+
+### Choosing the wander limit
+For each clock, take from its data sheet the whole span that its frequency can move through during an epoch. Add the two clocks' spans, multiply ppm by 1,000, and round up generously.
+- **Frequency stability** over your range of temperatures counts twice, since ±0.5 ppm is a span of 1 ppm. So do the figures for supply voltage and load.
+- **Aging** counts for as long as an epoch may last, which can be as long as your service runs.
+- **Frequency tolerance** at 25 °C is a fixed error, so leave it out. It belongs in `max_drift_ppm`, along with all of the above.
+- If something such as NTP steers either clock, add the span of its corrections.
+
+For example, two oscillators that are stable to ±0.5 ppm and age by 1 ppm a year need 2 × (1 + 1) = 4 ppm for a year's run, so use 5,000.
+
+A limit that's too small brings false jumps, and intervals that miss the truth. One that's too large only widens the intervals, and lets larger jumps go unnoticed. Each 1,000 adds up to about a microsecond to each end for every second between a reading and the nearest quick exchange.
+
+### Choosing the history
+Take the longest time from when the remote clock makes a reading until you convert it, or from when a request arrives until you add its exchange, if that's longer. The history should be more than the number of requests that you send in that time. If you poll once a second, the default suits readings that are up to a minute late, and those that are five minutes late need over 300. While the clocks are steady, a history that's too short never makes an answer wrong, but it may be wider, or none. A longer one costs time and memory in proportion.
 
 ## Jumps
 A new epoch begins with the first message that doesn't fit. If that's a reply, its request may be from before the jump, and is left out. The same goes for an exchange in which a clock's readings go back by more than its tick. If you have other exchanges in flight when an epoch begins, drop them for the same reason, since one from before the jump can bring back the old clocks' line.
 
-No method can see a jump that a longer delay or another rate would explain. Until one is noticed, the intervals can miss the true time. A rate that wanders, as a crystal's does with temperature, also begins a new epoch once no straight line fits.
+No method can see a jump that a longer delay or another rate would explain. Until one is noticed, the intervals can miss the true time. A rate that wanders by more than `max_wander_ppb` also begins a new epoch once nothing fits.
 
 ## Cost
-Each request is a point that the line from remote to local time is on or over, and each reply is a point that it's on or under. Only the corners of those two hulls that a feasible line can rest on are kept, which was at most 7 points over a million randomly delayed exchanges. In bench/main.stet, adding one of those takes about 80 ns, and a conversion about 30 ns.
+Each request is a point that the line from remote to local time is on or over, and each reply is a point that it's on or under. With no wander limit, only the corners of those two hulls that a feasible line can rest on are kept, which was at most 7 points over a million randomly delayed exchanges. In bench/main.stet, adding one of those takes about 80 ns, and a conversion about 30 ns.
 
 At worst, delays that follow a smooth curve keep every point. Calls then take logarithmic time (amortized for `add`), except that adding an exchange out of order takes linear time.
 
+With a wander limit, it keeps up to `history` arrival timestamps, the points that aren't old, and the few old ones that still limit a newer time. That's about two points for each exchange in the history, and was at most 153 over a million randomly delayed exchanges with the default. Adding one of those takes about 20 µs, and a conversion about 7 µs. Both grow in proportion to the number of points. A request's point stands a tick after its arrival, so it's kept for that much longer, and delays that follow a smooth curve can keep any number of old points.
+
 ## What's proved
+**No timestamp can overflow the arithmetic or cause a panic,** whatever the options. One that's out of range is refused, and changes nothing.
+
+### With no wander limit
 A line here has any rational rate and offset, and fits an exchange if it gives neither message a negative delay. The promises about a whole run are in proved.stet, and the rest are in clock_drift.stet.
 
 **The truth is in every range.** "Steady" means within the options that you gave, and "the truth" is the true local time, offset, rate and drift.
@@ -75,12 +108,21 @@ A line here has any rational rate and offset, and fits an exchange if it gives n
 
 **Epochs.** A new one begins exactly when no line is left, or a clock's readings go back by more than its tick within the exchange. Its lines are then limited by that exchange's reply, and by nothing older. They're also limited by its request, exactly when that fitted no old line and the exchange fits some line by itself.
 
-**No timestamp can overflow the arithmetic or cause a panic.** One that's out of range is refused, and changes nothing.
+### With a wander limit
+A path here has any rational local time at each whole remote time. These hold for any delays, any order and any history, and for old times too. The promises about a whole run are in proved_wander.stet.
+- If the rate wanders within your limit from the start, no jump is reported. Every range that you get holds the true local time or offset, or the true rate or drift at every moment.
+- Whatever came before, exchanges from such clocks begin at most one more epoch, and once they have, every range holds the truth again. That's also so if the jump came during the exchange that reveals it, on the same conditions as for a line.
+
+That you get an answer, that it's narrow, and that jumps are noticed are only tested.
 
 ## What's checked at run time
 An option outside its range panics. So would a count of epochs that didn't fit in an Int.
 
 ## What's only tested
 - The costs. test/large_hulls.stet keeps two million points, and limits the CPU time of a million queries, a million adds in order, and one add out of order. Calls that became linear, or quadratic for the last, would be far over the limit. It wouldn't notice a small slowdown, and the times in nanoseconds above are only measured.
-- `point_count` is the number of points that are kept. That's compared, along with every other answer, with a model that keeps every message.
+- `point_count` is the number of points that are kept. With no wander limit, that's compared, along with every other answer, with a model that keeps every message.
+- With a wander limit: that a new epoch begins when no path fits, and just when it keeps its request; that answers are as narrow as they can be, and only none if they have to be; the rules for old times and old exchanges; and that old points which limit nothing are dropped. tests/wander_model.tests compares those with a model that keeps every message, on small numbers.
+- That the history changes no outcome, rate, drift or answer about a time that isn't old, if no exchange was old when it was added. Besides the model, tests/history.tests compares short histories with an endless one, on large numbers too.
+- That a rate is rounded only if it has to be, and by how little. That it's rounded outward is proved.
+- The costs with a wander limit. test/wandering_days.stet polls once a second for a week, and limits the points, the CPU time and the median width.
 - The options' defaults and ranges, the size of the limit on timestamps, and that `OutOfRange` names the timestamp at fault.

@@ -421,7 +421,8 @@ pub fn Estimator.drift_ppb(self) -> Interval? {
   }
 }
 
-// The number of points that are being kept, of 16 bytes each.
+// The number of points that are being kept, of 16 bytes each. With a wander limit, up to `history`
+// arrival timestamps are kept as well.
 pub fn Estimator.point_count(self) -> Int {
   match @fit {
     :lines(region) => region.point_count()
