@@ -124,5 +124,5 @@ An option outside its range panics. So would a count of epochs that didn't fit i
 - With a wander limit: that a new epoch begins when no path fits, and just when it keeps its request; that answers are as narrow as they can be, and only none if they have to be; the rules for old times and old exchanges; and that old points which limit nothing are dropped. tests/wander_model.tests compares those with a model that keeps every message, on small numbers.
 - That the history changes no outcome, rate, drift or answer about a time that isn't old, if no exchange was old when it was added. Besides the model, tests/history.tests compares short histories with an endless one, on large numbers too.
 - That a rate is rounded only if it has to be, and by how little. That it's rounded outward is proved.
-- The costs with a wander limit. test/wandering_days.stet polls once a second for a week, and limits the points, the CPU time and the median width.
+- The costs with a wander limit. test/wandering_days.stet polls once a second for three days, and limits the points, the CPU time and the median width.
 - The options' defaults and ranges, the size of the limit on timestamps, and that `OutOfRange` names the timestamp at fault.
