@@ -1,10 +1,11 @@
 // Estimates the offset and drift between a local clock and a remote one, from the timestamps of
-// round trips between them.
+// round trips between them, and of one-way messages from the remote side.
 //
 // A message can't arrive before it's sent. So if local time is drawn against remote time, each
 // request is a floor that the true line is on or over, and each reply is a ceiling that it's on or
-// under. An Estimator keeps just the points that still limit the line, and answers with ranges that
-// cover every line that fits. If the rate may wander, it does the same for paths that can bend.
+// under. So is each one-way message. An Estimator keeps just the points that still limit the line,
+// and answers with ranges that cover every line that fits. If the rate may wander, it does the same
+// for paths that can bend.
 
 pub module
 
@@ -33,6 +34,9 @@ type Timestamp = Int where -max_timestamp <= it <= max_timestamp
 
 // The four timestamps of a round trip, which NTP calls t1 to t4.
 pub data Exchange { local_sent: Int, remote_received: Int, remote_sent: Int, local_received: Int }
+
+// The two timestamps of a message that the peer sent without being asked.
+pub data OneWay { remote_sent: Int, local_received: Int }
 
 pub data Options {
   // A reading of t means that the clock's true time is from t to t + tick. A tick of 0 says that
@@ -205,6 +209,24 @@ pub fn Estimator.add(edit self, exchange: Exchange) -> Outcome fails OutOfRange 
   @fit = match @fit {
     :lines(_) => :lines(first_region(@options.slopes(), kept_request, reply))
     :paths(_) => :paths(first_corridor(@options, kept_request, reply, remote_received))
+  }
+
+  @epoch = @epoch.checked_add(1) else too_many_epochs()
+  :new_epoch
+}
+
+// Takes in a one-way message from the peer, which counts as a reply does, and says whether it
+// showed that a clock has jumped. It can't show a jump that makes messages look later, such as a
+// restart of the peer. It may come in any order among the epoch's exchanges and other messages.
+pub fn Estimator.add_one_way(edit self, message: OneWay) -> Outcome fails OutOfRange {
+  remote_sent = checked(message.remote_sent)
+  local_received = checked(message.local_received)
+  ceiling = Point { x: remote_sent, y: local_received + @options.local_tick }
+  if @fit.add_one_way(ceiling) { return :same_epoch }
+
+  @fit = match @fit {
+    :lines(_) => :lines(region_under(@options.slopes(), ceiling))
+    :paths(_) => :paths(Corridor.under(@options.wander(), @options.history, ceiling))
   }
 
   @epoch = @epoch.checked_add(1) else too_many_epochs()
@@ -438,6 +460,14 @@ fn Fit.add(edit self, request: Point, reply: Point, arrival: Coordinate) -> Mess
       if region.add_ceiling(reply) { none } else { :reply }
     }
     :paths(corridor) => corridor.add(request, reply, arrival)
+  }
+}
+
+// Returns false if the message doesn't fit. This then has to be replaced.
+fn Fit.add_one_way(edit self, ceiling: Point) -> Bool {
+  match edit self {
+    :lines(region) => region.add_ceiling(ceiling)
+    :paths(corridor) => corridor.add_one_way(ceiling)
   }
 }
 

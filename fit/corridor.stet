@@ -62,19 +62,38 @@ pub fn Corridor.add(edit self, request: Point, reply: Point, arrival: Coordinate
   wander = wander.narrowed(reply, [mirrored_request]) else return :reply
 
   // An old exchange may contradict points that were dropped, so it can't be counted in full.
-  if @history.horizon() is some(horizon) and min(arrival, reply.x) < horizon { return none }
+  if @is_old(min(arrival, reply.x)) { return none }
 
   @wander = wander
   @mirrored_floors.insert(mirrored_request)
   @ceilings.insert(reply)
   @history.add(arrival)
-  if @history.horizon() is some(horizon) {
-    // From old points, the highest path leaves at its fastest rate, and the lowest at its slowest.
-    @ceilings.forget(point => horizon - point.x, wander.fastest, wander)
-    @mirrored_floors.forget(point => horizon - point.mirrored().x, wander.slowest, wander)
-  }
-
+  @forget_old_points()
   none
+}
+
+// Adds a one-way message's ceiling. If that would leave no path, it changes nothing, and returns
+// false.
+pub fn Corridor.add_one_way(edit self, ceiling: Point) -> Bool {
+  wander = @wander.narrowed(ceiling, @mirrored_floors.points) else return false
+  if @is_old(ceiling.x) { return true }
+
+  @wander = wander
+  @ceilings.insert(ceiling)
+  @forget_old_points()
+  true
+}
+
+fn Corridor.is_old(self, x: Coordinate) -> Bool {
+  @history.horizon() is some(horizon) and x < horizon
+}
+
+fn Corridor.forget_old_points(edit self) {
+  horizon = @history.horizon() else return
+
+  // From old points, the highest path leaves at its fastest rate, and the lowest at its slowest.
+  @ceilings.forget(point => horizon - point.x, @wander.fastest, @wander)
+  @mirrored_floors.forget(point => horizon - point.mirrored().x, @wander.slowest, @wander)
 }
 
 // The greatest height of any path at x, rounded up, or none if there's no limit.
