@@ -1,6 +1,6 @@
 // Compares the package with a model that keeps every message, and tries every line that could be
 // the highest, the lowest, the steepest or the flattest. It only suits small numbers.
-import clock_drift { Estimator, Exchange, Interval, Options, Outcome }
+import clock_drift { Estimator, Exchange, Interval, OneWay, Options, Outcome }
 import random
 
 data Message { remote: Int, local: Int, is_request: Bool }
@@ -82,6 +82,12 @@ fn Model.add(edit self, exchange: Exchange) -> Outcome {
   if request_fits and reply_fits { :same_epoch } else { :new_epoch }
 }
 
+fn Model.add_one_way(edit self, message: OneWay) -> Outcome {
+  local = message.local_received + @options.local_tick
+  fits = @add_message(Message { remote: message.remote_sent, local, is_request: false })
+  if fits { :same_epoch } else { :new_epoch }
+}
+
 // The local times from one remote time to another.
 fn Model.span(self, lines: [Line], from: Int, to: Int) -> Interval? {
   if not @messages.any(message => message.is_request) { return none }
@@ -109,7 +115,18 @@ fn add_to_both(edit estimator: Estimator, edit model: Model, exchange: Exchange)
   outcome = model.add(exchange)
   expect estimator.add(exchange) == outcome
   expect estimator.epoch == epoch + if outcome == :new_epoch { 1 } else { 0 }
+  expect_same(estimator, model, [exchange.remote_received, exchange.remote_sent])
+}
 
+fn add_one_way_to_both(edit estimator: Estimator, edit model: Model, message: OneWay) {
+  epoch = estimator.epoch
+  outcome = model.add_one_way(message)
+  expect estimator.add_one_way(message) == outcome
+  expect estimator.epoch == epoch + if outcome == :new_epoch { 1 } else { 0 }
+  expect_same(estimator, model, [message.remote_sent])
+}
+
+fn expect_same(estimator: Estimator, model: Model, asked: [Int]) {
   lines = model.extreme_lines()
   expect estimator.point_count() == model.limiting_count(lines)
 
@@ -124,7 +141,7 @@ fn add_to_both(edit estimator: Estimator, edit model: Model, exchange: Exchange)
     expect lines.any(line => line.rise == steep) and estimator.drift_ppb() is none
   }
 
-  for remote in [-50, -3, 0, 1, 2, 7, 50, exchange.remote_received, exchange.remote_sent] {
+  for remote in [-50, -3, 0, 1, 2, 7, 50] + asked {
     reading = model.span(lines, remote, remote + model.options.remote_tick)
     expect estimator.to_local(remote) == reading
 
@@ -187,5 +204,33 @@ test "every three exchanges in a tiny world give the model's answers" {
     (local_sent, local_received) = each((0, 0), (0, 1), (0, 2), (1, 1), (1, 2), (2, 2))
     exchange = Exchange { local_sent, remote_received: remote, remote_sent: remote, local_received }
     add_to_both(edit estimator, edit model, exchange)
+  }
+}
+
+// Most of these are one-way messages, which come in any order. A few arrive before they're sent.
+test "any mix with one-way messages gives the model's answers" (seed: u32) {
+  var rng = random.new(seed)
+  options = Options {
+    local_tick: rng.below(2),
+    remote_tick: rng.below(3),
+    max_drift_ppm: [none, none, some(0), some(250_000)][rng.below(4)],
+  }
+
+  reach = [2, 30][rng.below(2)]
+  var estimator = Estimator.new(options), model = Model { options }
+  for _ in 0..20 {
+    remote = rng.below(2 * reach + 1) - reach
+    local = remote + remote * remote / 40 + rng.below(3) - if rng.below(12) == 0 { 8 } else { 0 }
+    if rng.below(4) == 0 {
+      add_to_both(edit estimator, edit model, Exchange {
+        local_sent: remote - rng.below(3),
+        remote_received: remote,
+        remote_sent: remote,
+        local_received: local,
+      })
+    } else {
+      message = OneWay { remote_sent: remote, local_received: local }
+      add_one_way_to_both(edit estimator, edit model, message)
+    }
   }
 }

@@ -1,7 +1,7 @@
 // Compares the package with a model of wandering paths that keeps every message. The model tries
 // each slowest and fastest rate that could matter, and follows the local times that a path can
 // reach from one message to the next. It only suits small numbers.
-import clock_drift { Estimator, Exchange, Interval, Options }
+import clock_drift { Estimator, Exchange, Interval, OneWay, Options }
 import random
 
 // The model counts local time in these parts of a unit. With small numbers, a path that can get
@@ -31,6 +31,11 @@ fn request_of(exchange: Exchange, options: Options) -> Message {
 fn reply_of(exchange: Exchange, options: Options) -> Message {
   local = (exchange.local_received + options.local_tick) * parts
   Message { remote: exchange.remote_sent, local, is_request: false }
+}
+
+fn message_of(one_way: OneWay, options: Options) -> Message {
+  local = (one_way.local_received + options.local_tick) * parts
+  Message { remote: one_way.remote_sent, local, is_request: false }
 }
 
 fn messages_of(exchange: Exchange, options: Options) -> List<Message> {
@@ -90,6 +95,9 @@ data Model {
 
   // The epoch's exchanges whose requests count.
   exchanges: List<Exchange> = [],
+
+  // Those of the messages that came one way.
+  one_way: List<Message> = [],
 }
 
 fn Model.is_old(self, remote: Int) -> Bool {
@@ -100,11 +108,12 @@ fn Model.has_aged(self, exchange: Exchange) -> Bool {
   @is_old(exchange.remote_received) or @is_old(exchange.remote_sent)
 }
 
-// What the exchanges that aren't old would give alone.
+// What the exchanges and one-way messages that aren't old would give alone.
 fn Model.recent(self) -> Model {
   exchanges = @exchanges.filter(exchange => not @has_aged(exchange))
-  messages = exchanges.flat_map(exchange => messages_of(exchange, @options))
-  Model { options: @options, messages, exchanges }
+  one_way = @one_way.filter(message => not @is_old(message.remote))
+  messages = exchanges.flat_map(exchange => messages_of(exchange, @options)) + one_way
+  Model { options: @options, messages, exchanges, one_way }
 }
 
 fn Model.allows(self, more: [Message]) -> Bool {
@@ -228,7 +237,32 @@ fn add_to_both(edit estimator: Estimator, edit model: Model, exchange: Exchange,
   expect model.permits(exchange, verdict)
   model.add(exchange, verdict)
   expect estimator.epoch == epoch + if outcome == :new_epoch { 1 } else { 0 }
+  expect_same(estimator, model, asked)
+}
 
+fn add_one_way_to_both(
+  edit estimator: Estimator,
+  edit model: Model,
+  one_way: OneWay,
+  asked: [Int],
+) {
+  epoch = estimator.epoch
+  message = message_of(one_way, model.options)
+  if estimator.add_one_way(one_way) == :new_epoch {
+    expect not model.allows([message]) and estimator.epoch == epoch + 1
+    model = Model { options: model.options, messages: [message], one_way: [message] }
+  } else if model.is_old(message.remote) {
+    expect model.recent().allows([message]) and estimator.epoch == epoch
+  } else {
+    expect model.allows([message]) and estimator.epoch == epoch
+    model.messages.push(message)
+    model.one_way.push(message)
+  }
+
+  expect_same(estimator, model, asked)
+}
+
+fn expect_same(estimator: Estimator, model: Model, asked: [Int]) {
   expect estimator.point_count() <= model.most_points()
   expect_rates(estimator, model)
   for remote in asked { expect_answers(estimator, model, remote) }
@@ -296,5 +330,36 @@ test "every three exchanges in a tiny world give the model's answers" {
     (local_sent, local_received) = each((0, 0), (0, 1), (1, 1), (1, 3), (3, 3))
     exchange = Exchange { local_sent, remote_received: remote, remote_sent: remote, local_received }
     add_to_both(edit estimator, edit model, exchange, [0, 1, 2, 3])
+  }
+}
+
+// As in the long epochs above, but some or most of the replies come with no request.
+test "any mix with one-way messages gives the model's answers" (seed: u32) {
+  var rng = random.new(seed)
+  options = random_options(edit rng)
+  bend = rng.below(9) - 4
+  step = [0, 1, 4][rng.below(3)]
+  spread = [2, 8, 30][rng.below(3)]
+  polls = [2, 5][rng.below(2)]
+  var estimator = Estimator.new(options), model = Model { options }
+  for round in 0..20 {
+    remote = step * (round - 10) + rng.below(spread)
+    local = remote + max(remote, 0) * bend / 10
+    local_received = local + rng.below(5) - if rng.below(12) == 0 { 4 } else { 0 }
+    asked = [rng.below(121) - 60, remote + rng.below(21) - 15]
+    if rng.below(polls) == 0 {
+      local_sent = local - rng.below(5)
+      exchange = Exchange {
+        local_sent,
+        remote_received: remote,
+        remote_sent: remote,
+        local_received,
+      }
+
+      add_to_both(edit estimator, edit model, exchange, asked)
+    } else {
+      one_way = OneWay { remote_sent: remote, local_received }
+      add_one_way_to_both(edit estimator, edit model, one_way, asked)
+    }
   }
 }
