@@ -1,6 +1,7 @@
 // The wandering paths that pass on or under every ceiling so far, and on or over every floor. Where
 // x is old, it may let more paths through, since it drops the points that only matter there.
 
+import ./backlog { Backlog }
 import ./fence { Fence }
 import ./geometry { Coordinate, Point }
 import ./history { Count, History }
@@ -16,6 +17,9 @@ pub type Corridor {
   ceilings: Fence,
   mirrored_floors: Fence,
   history: History,
+
+  // The ceilings of one-way messages wait here, and join the others once they're old.
+  backlog: Backlog,
 }
 
 pub fn Corridor.new(wander: Wander, history: Count) -> Corridor {
@@ -28,6 +32,7 @@ pub fn Corridor.new(wander: Wander, history: Count) -> Corridor {
     ceilings: Fence.new(),
     mirrored_floors: Fence.new(),
     history: History.new(history),
+    backlog: Backlog.new(),
   }
 }
 
@@ -57,7 +62,7 @@ pub fn Corridor.add(edit self, request: Point, reply: Point, arrival: Coordinate
   }
 
   mirrored_request = request.mirrored()
-  var wander = @wander.narrowed(mirrored_request, @ceilings.points) else return :request
+  var wander = @wander.narrowed(mirrored_request, @all_ceilings().points) else return :request
   wander = wander.narrowed(reply, @mirrored_floors.points) else return :reply
   wander = wander.narrowed(reply, [mirrored_request]) else return :reply
 
@@ -68,6 +73,10 @@ pub fn Corridor.add(edit self, request: Point, reply: Point, arrival: Coordinate
   @mirrored_floors.insert(mirrored_request)
   @ceilings.insert(reply)
   @history.add(arrival)
+  if @history.horizon() is some(horizon) {
+    for point in @backlog.take_before(horizon) { @ceilings.insert(point) }
+  }
+
   @forget_old_points()
   none
 }
@@ -76,13 +85,15 @@ pub fn Corridor.add(edit self, request: Point, reply: Point, arrival: Coordinate
 // false.
 pub fn Corridor.add_one_way(edit self, ceiling: Point) -> Bool {
   wander = @wander.narrowed(ceiling, @mirrored_floors.points) else return false
-  if @is_old(ceiling.x) { return true }
+  if @is_old(ceiling.x) or @all_ceilings().implies(ceiling, @wander) { return true }
 
   @wander = wander
-  @ceilings.insert(ceiling)
+  @backlog.add(ceiling, wander)
   @forget_old_points()
   true
 }
+
+fn Corridor.all_ceilings(self) -> Fence { @ceilings.with_more(@backlog.points()) }
 
 fn Corridor.is_old(self, x: Coordinate) -> Bool {
   @history.horizon() is some(horizon) and x < horizon
@@ -92,7 +103,7 @@ fn Corridor.forget_old_points(edit self) {
   horizon = @history.horizon() else return
 
   // From old points, the highest path leaves at its fastest rate, and the lowest at its slowest.
-  @ceilings.forget(point => horizon - point.x, @wander.fastest, @wander)
+  @ceilings.forget(point => horizon - point.x, @wander.fastest, @wander, @backlog.points())
   @mirrored_floors.forget(point => horizon - point.mirrored().x, @wander.slowest, @wander)
 }
 
@@ -108,7 +119,7 @@ pub fn Corridor.highest_at(self, x: Coordinate) -> i128? {
     prove @ceilings.is_cleared_from(path.spot(x))
   }
 
-  @ceilings.highest_at(x, @wander)
+  @all_ceilings().highest_at(x, @wander)
 }
 
 // The least height of any path at x, rounded down, or none if there's no limit.
@@ -126,7 +137,9 @@ pub fn Corridor.lowest_at(self, x: Coordinate) -> i128? {
   -(try @mirrored_floors.highest_at(-x, @wander))
 }
 
-pub fn Corridor.point_count(self) -> Int { @ceilings.points.size + @mirrored_floors.points.size }
+pub fn Corridor.point_count(self) -> Int {
+  @ceilings.points.size + @mirrored_floors.points.size + @backlog.point_count()
+}
 
 pub spec fn Corridor.has(self, path: Path) -> Bool {
   path.keeps_its_pace()

@@ -10,7 +10,7 @@ import ./wander { Wander }
 // No path's height is further from 0 than this, so a time can be taken from it in an i128.
 pub const max_height = max_product + max_coordinate
 
-// The points are in no order, and no two have the same x.
+// The points are in no order, and no two that were inserted have the same x.
 pub type Fence { pub readonly points: List<Point> }
 
 pub fn Fence.new() -> Fence { Fence { points: [] } }
@@ -25,10 +25,34 @@ pub fn Fence.insert(edit self, point: Point) {
   }
 }
 
+// A fence to ask about these ceilings and some more together.
+pub fn Fence.with_more(self, more: [Point]) -> Fence { Fence { points: @points + more } }
+
+pub fn Fence.drop_before(edit self, x: Coordinate) { @points.retain(point => point.x >= x) }
+
+// Drops each ceiling that the others keep every path under.
+pub fn Fence.sift(edit self, wander: Wander) {
+  for point in copy @points {
+    others = Fence { points: @points.filter(other => other != point) }
+    if others.implies(point, wander) { self = others }
+  }
+}
+
+// Whether every path that's under the fence is under this ceiling too.
+pub fn Fence.implies(self, ceiling: Point, wander: Wander) -> Bool {
+  @highest_at(ceiling.x, wander) is some(highest) and highest <= ceiling.y
+}
+
 // Drops the old ceilings that put no limit on a path's height at any x that isn't old. A ceiling is
 // old if its age is over 0, and those are all on one side of the rest. The slopes are the rates at
-// which the highest path can run between the two.
-pub fn Fence.forget(edit self, age: fn(Point) -> Int, slopes: SlopeRange, wander: Wander) {
+// which the highest path can run between the two. `more` has any other ceilings that aren't old.
+pub fn Fence.forget(
+  edit self,
+  age: fn(Point) -> Int,
+  slopes: SlopeRange,
+  wander: Wander,
+  more: [Point] = [],
+) {
   claim every kept in @points { (old @points).has(kept) }
 
   // From one side, ceilings limit a path just as they do a line with that rate.
@@ -44,8 +68,7 @@ pub fn Fence.forget(edit self, age: fn(Point) -> Int, slopes: SlopeRange, wander
   // so do all the older ones.
   for corner in hull.points.into_list().sorted_by(age) {
     others = Fence { points: @points.filter(point => point != corner) }
-    highest = others.highest_at(corner.x, wander) else return
-    if highest > corner.y { return }
+    if not others.with_more(more).implies(corner, wander) { return }
     self = others
   }
 }

@@ -69,6 +69,14 @@ test "the corners of the plane are exact" {
   expect fence_of([(-far, far), (far, far)]).highest_at(0, doubling(0, none)) == far
 }
 
+test "sifting drops just the ceilings that limit no path" {
+  // Between these ends, the highest path gets to 40.
+  (y, count) = each((39, 3), (40, 2))
+  var fence = fence_of([(0, 0), (10, y), (20, 60)])
+  fence.sift(doubling(0, none))
+  expect fence.points.size == count
+}
+
 // The ceilings that are kept once those left of 35 are old.
 fn after_forgetting(pairs: [(Int, Int)], wander: Wander) -> List<(Int, Int)> {
   var fence = fence_of(pairs)

@@ -169,7 +169,9 @@ fn Model.most_points(self) -> Int {
     if not is_limiting { left = others.messages }
   }
 
-  left.size
+  // Until it's old, a one-way message may be kept beside a reply with the same timestamps.
+  replies = @exchanges.map(exchange => reply_of(exchange, @options))
+  left.size + Set.of(@one_way).count(twin => replies.has(twin) and not @is_old(twin.remote))
 }
 
 fn Model.can_be_over(self, remote: Int, local: Int) -> Bool {
