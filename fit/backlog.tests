@@ -23,10 +23,19 @@ test "a backlog limits a path as all of its ceilings would" (seed: u32) {
   wander = wandering([1, 30, 1000][rng.below(3)])
   var points = stream(edit rng, rng.below(600), [1, 100, 5000][rng.below(3)])
   if rng.below(4) == 0 { rng.shuffle(edit points) }
-  backlog = backlog_of(points, wander)
+  var backlog = Backlog.new(), taken = List<Point>()
+  for done, point in points {
+    backlog.add(point, wander)
+
+    // The ceilings that are taken still count, as they do in a corridor.
+    if rng.below(150) == 0 {
+      taken.append(backlog.take_before(1000 * rng.below(done + 1)))
+    }
+  }
+
   for _ in 0..20 {
     x = (rng.below(620) - 10) * 1000 + rng.below(2) * rng.below(1000)
-    expect Fence.new().with_more(backlog.points()).highest_at(x, wander)
+    expect Fence.new().with_more(taken + backlog.seen_from(x)).highest_at(x, wander)
       == Fence.new().with_more(points).highest_at(x, wander)
   }
 }
@@ -43,4 +52,16 @@ test "just the ceilings that are left of x are taken" {
   count = each(0, 1, 64, 300, 470, 500)
   expect backlog.take_before(1000 * count).sorted_by(point => point.x) == points[..count]
   expect backlog.point_count() == 500 - count
+}
+
+test "a question looks at few of the ceilings, while they come and go" {
+  var rng = random.new(1), backlog = Backlog.new()
+  for done, point in stream(edit rng, 30_000, 1) {
+    backlog.add(point, wandering(1))
+    if done % 100 == 0 {
+      _ = backlog.take_before(point.x - 10_000_000)
+      expect backlog.point_count() == min(done, 10_000) + 1
+      expect backlog.seen_from(point.x - rng.below(10_000_000)).size < 4 * batch_size
+    }
+  }
 }

@@ -62,7 +62,8 @@ pub fn Corridor.add(edit self, request: Point, reply: Point, arrival: Coordinate
   }
 
   mirrored_request = request.mirrored()
-  var wander = @wander.narrowed(mirrored_request, @all_ceilings().points) else return :request
+  var wander =
+    @wander.narrowed(mirrored_request, @ceilings_for(request.x).points) else return :request
   wander = wander.narrowed(reply, @mirrored_floors.points) else return :reply
   wander = wander.narrowed(reply, [mirrored_request]) else return :reply
 
@@ -85,7 +86,7 @@ pub fn Corridor.add(edit self, request: Point, reply: Point, arrival: Coordinate
 // false.
 pub fn Corridor.add_one_way(edit self, ceiling: Point) -> Bool {
   wander = @wander.narrowed(ceiling, @mirrored_floors.points) else return false
-  if @is_old(ceiling.x) or @all_ceilings().implies(ceiling, @wander) { return true }
+  if @is_old(ceiling.x) or @ceilings_for(ceiling.x).implies(ceiling, @wander) { return true }
 
   @wander = wander
   @backlog.add(ceiling, wander)
@@ -93,7 +94,10 @@ pub fn Corridor.add_one_way(edit self, ceiling: Point) -> Bool {
   true
 }
 
-fn Corridor.all_ceilings(self) -> Fence { @ceilings.with_more(@backlog.points()) }
+// The ceilings that matter at x.
+fn Corridor.ceilings_for(self, x: Coordinate) -> Fence {
+  @ceilings.with_more(@backlog.seen_from(x))
+}
 
 fn Corridor.is_old(self, x: Coordinate) -> Bool {
   @history.horizon() is some(horizon) and x < horizon
@@ -103,7 +107,12 @@ fn Corridor.forget_old_points(edit self) {
   horizon = @history.horizon() else return
 
   // From old points, the highest path leaves at its fastest rate, and the lowest at its slowest.
-  @ceilings.forget(point => horizon - point.x, @wander.fastest, @wander, @backlog.points())
+  @ceilings.forget(
+    point => horizon - point.x,
+    @wander.fastest,
+    @wander,
+    @backlog.seen_from(horizon),
+  )
   @mirrored_floors.forget(point => horizon - point.mirrored().x, @wander.slowest, @wander)
 }
 
@@ -119,7 +128,7 @@ pub fn Corridor.highest_at(self, x: Coordinate) -> i128? {
     prove @ceilings.is_cleared_from(path.spot(x))
   }
 
-  @all_ceilings().highest_at(x, @wander)
+  @ceilings_for(x).highest_at(x, @wander)
 }
 
 // The least height of any path at x, rounded down, or none if there's no limit.
