@@ -19,7 +19,9 @@ pub type Backlog { loose: Fence, bundles: List<Bundle> }
 
 pub fn Backlog.new() -> Backlog { Backlog { loose: Fence.new(), bundles: [] } }
 
-pub fn Backlog.add(edit self, point: Point, wander: Wander) {
+// The ceilings that are left of the horizon are distant. Sooner or later only their hull is kept,
+// so they may limit a path less at distant times, but no less at any other.
+pub fn Backlog.add(edit self, point: Point, wander: Wander, horizon: Coordinate? = none) {
   @loose.insert(point)
   if @loose.points.size < batch_size { return }
 
@@ -28,6 +30,11 @@ pub fn Backlog.add(edit self, point: Point, wander: Wander) {
   if @loose.points.size < batch_size / 2 { return }
   @push_batch(@loose.points)
   @loose = Fence.new()
+
+  distant = @take_before(horizon else return)
+  if not distant.is_empty() {
+    @bundles.insert(0, Bundle { points: hull_of(distant), covers: 0 })
+  }
 }
 
 // Joins the last two trees until the earlier is the larger, so that there are only a few.

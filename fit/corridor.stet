@@ -1,10 +1,10 @@
 // The wandering paths that pass on or under every ceiling so far, and on or over every floor. Where
-// x is old, it may let more paths through, since it drops the points that only matter there.
+// x is old or distant, it may let more paths through, since it drops points that only matter there.
 
 import ./backlog { Backlog }
 import ./fence { Fence }
 import ./geometry { Coordinate, Point }
-import ./history { Count, History }
+import ./history { Count, History, Stream }
 import ./path { Path }
 import ./wander { Wander }
 
@@ -20,6 +20,7 @@ pub type Corridor {
 
   // The ceilings of one-way messages wait here, and join the others once they're old.
   backlog: Backlog,
+  stream: Stream,
 }
 
 pub fn Corridor.new(wander: Wander, history: Count) -> Corridor {
@@ -33,6 +34,7 @@ pub fn Corridor.new(wander: Wander, history: Count) -> Corridor {
     mirrored_floors: Fence.new(),
     history: History.new(history),
     backlog: Backlog.new(),
+    stream: Stream.new(history),
   }
 }
 
@@ -74,6 +76,7 @@ pub fn Corridor.add(edit self, request: Point, reply: Point, arrival: Coordinate
   @mirrored_floors.insert(mirrored_request)
   @ceilings.insert(reply)
   @history.add(arrival)
+  @stream.restart()
   if @history.horizon() is some(horizon) {
     for point in @backlog.take_before(horizon) { @ceilings.insert(point) }
   }
@@ -86,10 +89,13 @@ pub fn Corridor.add(edit self, request: Point, reply: Point, arrival: Coordinate
 // false.
 pub fn Corridor.add_one_way(edit self, ceiling: Point) -> Bool {
   wander = @wander.narrowed(ceiling, @mirrored_floors.points) else return false
-  if @is_old(ceiling.x) or @ceilings_for(ceiling.x).implies(ceiling, @wander) { return true }
+  if @is_old(ceiling.x) { return true }
+
+  @stream.add(ceiling.x)
+  if @ceilings_for(ceiling.x).implies(ceiling, @wander) { return true }
 
   @wander = wander
-  @backlog.add(ceiling, wander)
+  @backlog.add(ceiling, wander, @stream.horizon())
   @forget_old_points()
   true
 }

@@ -1,4 +1,5 @@
-// Says which remote times are old, from the latest arrival timestamps of an epoch's requests.
+// Says which remote times are old, from the latest arrival timestamps of an epoch's requests, and
+// which are distant.
 
 import ./geometry { Coordinate }
 
@@ -18,3 +19,29 @@ pub fn History.add(edit self, arrival: Coordinate) {
 pub fn History.horizon(self) -> Coordinate? {
   if @arrivals.size < @length { none } else { @arrivals[0] }
 }
+
+// How many one-way messages stand for one request. It's more than come in a minute at ten a second,
+// so that they last at least as long as they would between polls.
+const group_size = 1000
+
+// Says which remote times are distant, from the one-way messages since the last exchange. Each
+// group of those counts as one arrival, at its earliest timestamp.
+pub type Stream { groups: History, earliest: Coordinate, count: Int } where 0 <= count < group_size
+
+pub fn Stream.new(length: Count) -> Stream {
+  Stream { groups: History.new(length), earliest: 0, count: 0 }
+}
+
+pub fn Stream.restart(edit self) { self = Stream.new(@groups.length) }
+
+pub fn Stream.add(edit self, sent: Coordinate) {
+  // Otherwise a stale message that's sent again and again would hold every group back.
+  if @horizon() is some(horizon) and sent <= horizon { return }
+
+  @earliest = if @count == 0 { sent } else { min(@earliest, sent) }
+  @count = (@count + 1) % group_size
+  if @count == 0 { @groups.add(@earliest) }
+}
+
+// The times before this one are distant. Returns none if no time is.
+pub fn Stream.horizon(self) -> Coordinate? { @groups.horizon() }

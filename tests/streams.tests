@@ -1,6 +1,6 @@
 // Runs long streams of one-way messages with a wander limit. It compares them with an estimator
 // that keeps every one, which gets each as an exchange whose request left too early to matter.
-import clock_drift { Estimator, Exchange, OneWay, Options, max_timestamp }
+import clock_drift { Estimator, Exchange, Interval, OneWay, Options, max_timestamp }
 import random
 
 const period = 1000
@@ -90,4 +90,68 @@ test "a long stream can come in any order" (seed: u32) {
 
   for reading in readings { pair.add(reading) }
   for _ in 0..30 { pair.expect_same_at(rng.below(600 * period) - 50 * period) }
+}
+
+// With a history of 1, a time can only be distant once 1000 later messages have come with no poll.
+test "distant messages still count in full toward the rates and later times" {
+  var rng = random.new(each(0..12))
+  options = random_options(edit rng, 1)
+  var pair = Pair.new(options)
+  for round, reading in random_stream(edit rng, options, 4000, 3500) {
+    pair.add(reading)
+    if round % 20 == 0 {
+      horizon = if round < 3500 { max(round - 999, 0) } else { 3500 }
+      pair.expect_same_at(horizon * period + rng.below(1200 * period))
+
+      past = rng.below(round * period + 1)
+      if pair.sparing.to_local(past) is some(wide) {
+        expect pair.keeping.to_local(past) is some(narrow)
+          and wide.low <= narrow.low
+          and narrow.high <= wide.high
+      }
+    }
+  }
+}
+
+const tenth = Options { local_tick: 0, remote_tick: 0, max_wander_ppb: 100_000_000, history: 3 }
+
+// With no delay, every message limits a path.
+fn prompt(round: Int, is_reply: Bool) -> Reading {
+  time = round * period
+  Reading { remote: time, local_sent: if is_reply { time } else { none }, local_received: time }
+}
+
+test "while polls come, no time is distant" {
+  var pair = Pair.new(tenth)
+  for round in 0..9000 { pair.add(prompt(round, round % 3000 == 0)) }
+  for round in 0..9000 by 50 { pair.expect_same_at(round * period) }
+}
+
+test "with no polls, the points stay few, and exchanges at distant times still count" {
+  var estimator = Estimator.new(tenth)
+  for round in 0..20_000 {
+    time = round * period
+    if round == 500 { _ = estimator.add(exchange_at(time, 0)) }
+    expect estimator.add_one_way(OneWay { remote_sent: time, local_received: time + 1 })
+      == :same_epoch
+    expect estimator.point_count() < 4200
+  }
+
+  expect estimator.to_local(500 * period) == Interval { low: 500 * period, high: 500 * period }
+  expect estimator.add(exchange_at(period, 0)) == :same_epoch
+  expect estimator.to_local(period) == Interval { low: period, high: period }
+
+  // This request fits the other exchanges, but not the first message.
+  expect estimator.add(exchange_at(0, 2)) == :new_epoch
+}
+
+// An exchange that takes no time, while the local clock is ahead by the offset.
+fn exchange_at(remote: Int, offset: Int) -> Exchange {
+  local = remote + offset
+  Exchange {
+    local_sent: local,
+    remote_received: remote,
+    remote_sent: remote,
+    local_received: local,
+  }
 }
