@@ -46,7 +46,7 @@ fn Backlog.push_batch(edit self, points: [Point]) {
     decreases @bundles.size - last.covers
 
     covers = previous.covers + last.covers + 2
-    joined = Bundle { points: hull_of(previous.points + last.points), covers }
+    joined = Bundle { points: hull_of(previous.points + copy last.points), covers }
     @bundles.push(replace(edit last, joined))
   }
 
