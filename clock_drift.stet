@@ -219,6 +219,53 @@ pub fn Estimator.add(edit self, exchange: Exchange) -> Outcome fails OutOfRange 
 // showed that a clock has jumped. It can't show a jump that makes messages look later, such as a
 // restart of the peer. It may come in any order among the epoch's exchanges and other messages.
 pub fn Estimator.add_one_way(edit self, message: OneWay) -> Outcome fails OutOfRange {
+  claim never panics except [too_many_epochs]
+  claim terminates
+  claim succeeds == message.is_in_range()
+  claim if fails { identical(self, old self) }
+  claim @options == old @options
+  claim if succeeds {
+    @epoch == old @epoch + if result == :new_epoch { 1 } else { 0 }
+  }
+
+  // Within an epoch, the lines that are ruled out are just those that the message contradicts.
+  claim if succeeds {
+    every line: Line {
+      (result == :same_epoch and @considers(line))
+        == ((old self).considers(line) and message.fits(line, @options))
+    }
+  }
+
+  // Some line is always left. So by the claim above, if none fits, a new epoch begins.
+  claim if @options.is_straight() {
+    any line: Line { @considers(line) }
+  } by {
+    if @fit is :lines(region) { region.reaches_its_slopes() }
+  }
+
+  // A new epoch's lines are limited by this message, and by nothing else.
+  claim if @options.is_straight() and succeeds and result == :new_epoch {
+    every line: Line {
+      @considers(line) == (@options.permits(line) and message.fits(line, @options))
+    }
+  }
+
+  // With a wander limit, a message that a path fits begins no epoch, and doesn't rule it out.
+  claim if succeeds {
+    every path: Path {
+      if (old self).considers_path(path) and message.fits_path(path, @options) {
+        result == :same_epoch and @considers_path(path)
+      }
+    }
+  }
+
+  // A new epoch's paths are limited by nothing but this message.
+  claim if not @options.is_straight() and succeeds and result == :new_epoch {
+    every path: Path {
+      if @options.permits_path(path) and message.fits_path(path, @options) { @considers_path(path) }
+    }
+  }
+
   remote_sent = checked(message.remote_sent)
   local_received = checked(message.local_received)
   ceiling = Point { x: remote_sent, y: local_received + @options.local_tick }
@@ -582,6 +629,10 @@ pub spec fn Exchange.is_in_range(self) -> Bool {
     and is_in_range(@local_received)
 }
 
+pub spec fn OneWay.is_in_range(self) -> Bool {
+  is_in_range(@remote_sent) and is_in_range(@local_received)
+}
+
 pub spec fn Options.is_straight(self) -> Bool { @max_wander_ppb == 0 }
 
 // Whether the rate is fixed, and a line is among those that the answers have to cover.
@@ -635,6 +686,10 @@ pub spec fn Exchange.reply_fits(self, line: Line, options: Options) -> Bool {
   line.is_under(@remote_sent, @local_received + options.local_tick)
 }
 
+pub spec fn OneWay.fits(self, line: Line, options: Options) -> Bool {
+  line.is_under(@remote_sent, @local_received + options.local_tick)
+}
+
 // These say the same of a path.
 
 pub spec fn Options.permits_path(self, path: Path) -> Bool {
@@ -656,6 +711,10 @@ pub spec fn Exchange.request_fits_path(self, path: Path, options: Options) -> Bo
 }
 
 pub spec fn Exchange.reply_fits_path(self, path: Path, options: Options) -> Bool {
+  path.is_under(@remote_sent, @local_received + options.local_tick)
+}
+
+pub spec fn OneWay.fits_path(self, path: Path, options: Options) -> Bool {
   path.is_under(@remote_sent, @local_received + options.local_tick)
 }
 

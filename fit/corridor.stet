@@ -77,10 +77,7 @@ pub fn Corridor.add(edit self, request: Point, reply: Point, arrival: Coordinate
   @ceilings.insert(reply)
   @history.add(arrival)
   @stream.restart()
-  if @history.horizon() is some(horizon) {
-    for point in @backlog.take_before(horizon) { @ceilings.insert(point) }
-  }
-
+  if @history.horizon() is some(horizon) { @ceilings.insert_all(@backlog.take_before(horizon)) }
   @forget_old_points()
   none
 }
@@ -88,6 +85,12 @@ pub fn Corridor.add(edit self, request: Point, reply: Point, arrival: Coordinate
 // Adds a one-way message's ceiling. If that would leave no path, it changes nothing, and returns
 // false.
 pub fn Corridor.add_one_way(edit self, ceiling: Point) -> Bool {
+  claim every path: Path {
+    if (old self).has(path) and path.is_under(ceiling.x, ceiling.y) { result and @has(path) }
+  } by {
+    (old self).lets_under(path, ceiling)
+  }
+
   wander = @wander.narrowed(ceiling, @mirrored_floors.points) else return false
   if @is_old(ceiling.x) { return true }
 
@@ -102,6 +105,10 @@ pub fn Corridor.add_one_way(edit self, ceiling: Point) -> Bool {
 
 // The ceilings that matter at x.
 fn Corridor.ceilings_for(self, x: Coordinate) -> Fence {
+  claim every path: Path {
+    if @has(path) { path.is_under_all(result.points) }
+  }
+
   @ceilings.with_more(@backlog.seen_from(x))
 }
 
@@ -110,6 +117,10 @@ fn Corridor.is_old(self, x: Coordinate) -> Bool {
 }
 
 fn Corridor.forget_old_points(edit self) {
+  claim every path: Path {
+    if (old self).has(path) { @has(path) }
+  }
+
   horizon = @history.horizon() else return
 
   // From old points, the highest path leaves at its fastest rate, and the lowest at its slowest.
@@ -127,11 +138,11 @@ pub fn Corridor.highest_at(self, x: Coordinate) -> i128? {
   claim every path: Path {
     if @has(path) and result is some(y) { path.is_under(x, y) }
   } by {
-    prove every point in @ceilings.points { path.spot(x).clears(point) } by {
+    prove every point in @ceilings_for(x).points { path.spot(x).clears(point) } by {
       path.clears_from(x, point)
     }
 
-    prove @ceilings.is_cleared_from(path.spot(x))
+    prove @ceilings_for(x).is_cleared_from(path.spot(x))
   }
 
   @ceilings_for(x).highest_at(x, @wander)
@@ -159,14 +170,15 @@ pub fn Corridor.point_count(self) -> Int {
 pub spec fn Corridor.has(self, path: Path) -> Bool {
   path.keeps_its_pace()
     and @wander.allows(path.pace)
-    and (every point in @ceilings.points { path.is_under(point.x, point.y) })
+    and path.is_under_all(@ceilings.points)
+    and @backlog.clears(path)
     and every point in @mirrored_floors.points { path.is_over(-point.x, -point.y) }
 }
 
 // A path that fits a message has rates at which it can pass between that and each opposite point.
 proof fn Corridor.lets_through(self, path: Path, request: Point, reply: Point) {
   require @has(path), path.is_over(request.x, request.y)
-  claim every point in @ceilings.points {
+  claim every point in @ceilings_for(request.x).points {
     path.pace.can_pass_between(request.mirrored(), point.mirrored())
   } by {
     path.passes_between(point, request)
@@ -175,14 +187,19 @@ proof fn Corridor.lets_through(self, path: Path, request: Point, reply: Point) {
   claim if path.is_under(reply.x, reply.y) {
     every point in @mirrored_floors.points { path.pace.can_pass_between(reply, point.mirrored()) }
   } by {
-    prove every point in @mirrored_floors.points {
-      path.pace.can_pass_between(reply, point.mirrored())
-    } by {
-      path.passes_between(reply, point.mirrored())
-    }
+    @lets_under(path, reply)
   }
 
   claim if path.is_under(reply.x, reply.y) { path.pace.can_pass_between(reply, request) } by {
     path.passes_between(reply, request)
+  }
+}
+
+proof fn Corridor.lets_under(self, path: Path, ceiling: Point) {
+  require @has(path), path.is_under(ceiling.x, ceiling.y)
+  claim every point in @mirrored_floors.points {
+    path.pace.can_pass_between(ceiling, point.mirrored())
+  } by {
+    path.passes_between(ceiling, point.mirrored())
   }
 }

@@ -25,6 +25,12 @@ pub fn Fence.insert(edit self, point: Point) {
   }
 }
 
+pub fn Fence.insert_all(edit self, points: [Point]) {
+  claim every kept in @points { points.has(kept) or (old @points).has(kept) }
+
+  for point in points { @insert(point) }
+}
+
 // A fence to ask about these ceilings and some more together.
 pub fn Fence.with_more(self, more: [Point]) -> Fence { Fence { points: @points + more } }
 
@@ -32,6 +38,8 @@ pub fn Fence.drop_before(edit self, x: Coordinate) { @points.retain(point => poi
 
 // Drops each ceiling that the others keep every path under.
 pub fn Fence.sift(edit self, wander: Wander) {
+  claim every kept in @points { (old @points).has(kept) }
+
   for point in copy @points {
     others = Fence { points: @points.filter(other => other != point) }
     if others.implies(point, wander) { self = others }

@@ -32,6 +32,10 @@ pub spec fn Path.height_at(self, x: Int) -> Int { @heights.get(x + max_coordinat
 pub spec fn Path.is_under(self, x: Int, y: Int) -> Bool { @height_at(x) <= y * @pace.run }
 pub spec fn Path.is_over(self, x: Int, y: Int) -> Bool { @height_at(x) >= y * @pace.run }
 
+internal spec fn Path.is_under_all(self, points: [Point]) -> Bool {
+  every point in points { @is_under(point.x, point.y) }
+}
+
 pub spec fn Path.keeps_its_pace(self) -> Bool {
   opaque
 
