@@ -3,7 +3,7 @@
 
 part proved_wander
 
-import ./clock_drift { Estimator, Exchange, Interval, Options, RateRange }
+import ./clock_drift { Estimator, Exchange, Interval, OneWay, Options, RateRange }
 import ./fit/geometry { Coordinate, Line, max_coordinate }
 import ./fit/path { Pace, Path }
 
@@ -13,7 +13,11 @@ pub spec data Clocks { line: Line, parts: Int }
 
 pub spec data Instant { count: Int }
 
+// A one-way message has only the last two of these events.
 pub spec data Trip { sent: Instant, received: Instant, answered: Instant, returned: Instant }
+
+// What can be added to an estimator. A run has any mix of these, in any order.
+pub type Input = exchange(Exchange) | one_way(OneWay)
 
 // All that an estimator says about one remote time.
 pub data Answers {
@@ -27,20 +31,20 @@ pub data Answers {
 // If both clocks run steadily from the start, no jump is reported, and every range holds the truth.
 pub fn steady_from_the_start(
   options: Options,
-  exchanges: [Exchange],
+  inputs: [Input],
   remote: Int,
   clocks: ProofOnly<Clocks>,
   trips: ProofOnly<List<Trip>>,
 ) -> Answers {
-  proved require options.is_straight() and clocks.recorded_all(trips, exchanges, options)
-  claim succeeds == (are_in_range(exchanges) and clock_drift.is_in_range(remote))
+  proved require options.is_straight() and clocks.recorded_all(trips, inputs, options)
+  claim succeeds == (are_in_range(inputs) and clock_drift.is_in_range(remote))
   claim if succeeds {
     result.epoch == 0 and clocks.are_within(result, remote, options)
   }
 
-  proof recorded_exchanges_fit(clocks, trips, exchanges, options)
+  proof recorded_inputs_fit(clocks, trips, inputs, options)
   var estimator = Estimator.new(options)
-  add_all(edit estimator, exchanges)
+  add_all(edit estimator, inputs)
   ask(estimator, remote)
 }
 
@@ -48,22 +52,22 @@ pub fn steady_from_the_start(
 // have, every range holds the truth again.
 pub fn steady_again(
   before: Estimator,
-  exchanges: [Exchange],
+  inputs: [Input],
   remote: Int,
   clocks: ProofOnly<Clocks>,
   trips: ProofOnly<List<Trip>>,
 ) -> Answers {
   proved require before.options.is_straight()
-  proved require clocks.recorded_all(trips, exchanges, before.options)
-  claim succeeds == (are_in_range(exchanges) and clock_drift.is_in_range(remote))
+  proved require clocks.recorded_all(trips, inputs, before.options)
+  claim succeeds == (are_in_range(inputs) and clock_drift.is_in_range(remote))
   claim if succeeds {
     result.epoch == before.epoch
       or (result.epoch == before.epoch + 1 and clocks.are_within(result, remote, before.options))
   }
 
-  proof recorded_exchanges_fit(clocks, trips, exchanges, before.options)
+  proof recorded_inputs_fit(clocks, trips, inputs, before.options)
   var estimator = copy before
-  add_all(edit estimator, exchanges)
+  add_all(edit estimator, inputs)
   ask(estimator, remote)
 }
 
@@ -73,7 +77,7 @@ pub fn steady_again(
 pub fn steady_after_a_split_exchange(
   before: Estimator,
   split: Exchange,
-  exchanges: [Exchange],
+  inputs: [Input],
   remote: Int,
   old_clocks: ProofOnly<Clocks>,
   clocks: ProofOnly<Clocks>,
@@ -82,9 +86,9 @@ pub fn steady_after_a_split_exchange(
 ) -> Answers? {
   proved require old_clocks.parts > 0 and before.considers(old_clocks.line)
   proved require old_clocks.recorded_request(split_trip, split, before.options)
-  proved require clocks.recorded_reply(split_trip, split, before.options)
-  proved require clocks.recorded_all(trips, exchanges, before.options)
-  claim if split.is_in_range() and are_in_range(exchanges) and clock_drift.is_in_range(remote) {
+  proved require clocks.recorded_reply(split_trip, reply_of(split), before.options)
+  proved require clocks.recorded_all(trips, inputs, before.options)
+  claim if split.is_in_range() and are_in_range(inputs) and clock_drift.is_in_range(remote) {
     succeeds
   }
 
@@ -98,31 +102,34 @@ pub fn steady_after_a_split_exchange(
   }
 
   proof recorded_request_fits(old_clocks, split_trip, split, before.options)
-  proof recorded_reply_fits(clocks, split_trip, split, before.options)
-  proof recorded_exchanges_fit(clocks, trips, exchanges, before.options)
+  proof recorded_reply_fits(clocks, split_trip, reply_of(split), before.options)
+  proof recorded_inputs_fit(clocks, trips, inputs, before.options)
   var estimator = copy before
   if estimator.add(split) == :same_epoch { return none }
-  add_all(edit estimator, exchanges)
+  add_all(edit estimator, inputs)
   ask(estimator, remote)
 }
 
-// The rest promise an answer. They're about exchanges that go into one epoch, from any clocks.
+// The rest promise an answer. They're about inputs that go into one epoch, from any clocks. A
+// reply there may be a one-way message.
 
 // A reading from between a request's arrival and a reply's departure is always converted, to a time
 // between that request's departure and that reply's arrival. It has an offset too.
 pub fn between_two_messages(
   before: Estimator,
-  exchanges: [Exchange],
+  inputs: [Input],
   first: Exchange,
-  last: Exchange,
+  last: OneWay,
   remote: Int,
 ) -> Answers {
   spec options = before.options
 
-  proved require before.options.is_straight() and exchanges.has(first) and exchanges.has(last)
+  proved require before.options.is_straight()
+    and has_exchange(inputs, first)
+    and has_reply(inputs, last)
   proved require first.remote_received + options.remote_tick <= remote
   proved require remote + options.remote_tick <= last.remote_sent
-  claim succeeds == are_in_range(exchanges)
+  claim succeeds == are_in_range(inputs)
   claim if succeeds and result.epoch == before.epoch { result.offset is not none }
   claim if succeeds and result.epoch == before.epoch { result.local is not none }
   claim if succeeds and result.epoch == before.epoch and result.local is some(local) {
@@ -130,7 +137,7 @@ pub fn between_two_messages(
   }
 
   var estimator = copy before
-  add_all(edit estimator, exchanges)
+  add_all(edit estimator, inputs)
   prove every line: Line {
     if estimator.epoch == before.epoch and estimator.considers(line) {
       line.is_over(remote, first.local_sent)
@@ -156,22 +163,24 @@ pub fn between_two_messages(
 // A request and a later reply give a drift, unless they'd allow a rate of over 9 billion.
 pub fn drift_from_two_messages(
   before: Estimator,
-  exchanges: [Exchange],
+  inputs: [Input],
   first: Exchange,
-  last: Exchange,
+  last: OneWay,
 ) -> Answers {
   spec shortest_remote = last.remote_sent - first.remote_received - before.options.remote_tick
   spec longest_local = last.local_received + before.options.local_tick - first.local_sent
 
-  proved require before.options.is_straight() and exchanges.has(first) and exchanges.has(last)
+  proved require before.options.is_straight()
+    and has_exchange(inputs, first)
+    and has_reply(inputs, last)
   proved require shortest_remote > 0 and longest_local <= 9_000_000_000 * shortest_remote
-  claim succeeds == are_in_range(exchanges)
+  claim succeeds == are_in_range(inputs)
   claim if succeeds and result.epoch == before.epoch {
     result.drift is not none and result.rates.high is not none
   }
 
   var estimator = copy before
-  add_all(edit estimator, exchanges)
+  add_all(edit estimator, inputs)
   prove every line: Line {
     if estimator.epoch == before.epoch and estimator.considers(line) {
       0 <= line.rise <= 9_000_000_000 * line.run
@@ -187,22 +196,22 @@ pub fn drift_from_two_messages(
 // With a limit on drift, one exchange gives a drift, and converts any reading within 10^18 of it.
 pub fn with_a_drift_limit(
   before: Estimator,
-  exchanges: [Exchange],
+  inputs: [Input],
   exchange: Exchange,
   remote: Int,
 ) -> Answers {
   spec near = 1_000_000_000_000_000_000
 
   proved require before.options.is_straight()
-  proved require before.options.max_drift_ppm is not none and exchanges.has(exchange)
+  proved require before.options.max_drift_ppm is not none and has_exchange(inputs, exchange)
   proved require exchange.remote_received - near <= remote <= exchange.remote_sent + near
-  claim succeeds == (are_in_range(exchanges) and clock_drift.is_in_range(remote))
+  claim succeeds == (are_in_range(inputs) and clock_drift.is_in_range(remote))
   claim if succeeds and result.epoch == before.epoch {
     result.local is not none and result.drift is not none
   }
 
   var estimator = copy before
-  add_all(edit estimator, exchanges)
+  add_all(edit estimator, inputs)
   prove every line: Line {
     if estimator.epoch == before.epoch and estimator.considers(line) {
       line.is_over(remote, -7 * near)
@@ -225,20 +234,27 @@ pub fn with_a_drift_limit(
   ask(estimator, remote)
 }
 
-fn add_all(edit estimator: Estimator, exchanges: [Exchange]) {
+fn add_all(edit estimator: Estimator, inputs: [Input]) {
   spec before = old estimator
 
-  claim succeeds == are_in_range(exchanges)
+  claim succeeds == are_in_range(inputs)
   claim estimator.options == before.options
-  claim if succeeds and before.options.is_straight() { follows(before, exchanges, estimator) }
+  claim if succeeds and before.options.is_straight() { follows(before, inputs, estimator) }
 
-  for exchange in exchanges { _ = estimator.add(exchange) }
+  for input in inputs { add_input(edit estimator, input) }
 }
 
-// What some exchanges do to an estimator.
-spec fn follows(before: Estimator, exchanges: [Exchange], after: Estimator) -> Bool {
+fn add_input(edit estimator: Estimator, input: Input) {
+  _ = match input {
+    :exchange(exchange) => estimator.add(exchange)
+    :one_way(message) => estimator.add_one_way(message)
+  }
+}
+
+// What some inputs do to an estimator.
+spec fn follows(before: Estimator, inputs: [Input], after: Estimator) -> Bool {
   after.epoch >= before.epoch and every line: Line {
-    fits = every exchange in exchanges { exchange.fits(line, before.options) }
+    fits = every input in inputs { input.fits(line, before.options) }
 
     // Within an epoch, it's as if they had all been kept.
     if after.epoch == before.epoch {
@@ -286,8 +302,42 @@ fn ask(estimator: Estimator, remote: Int) -> Answers {
   }
 }
 
-spec fn are_in_range(exchanges: [Exchange]) -> Bool {
-  every exchange in exchanges { exchange.is_in_range() }
+spec fn are_in_range(inputs: [Input]) -> Bool {
+  every input in inputs { input.is_in_range() }
+}
+
+spec fn Input.is_in_range(self) -> Bool {
+  match self {
+    :exchange(exchange) => exchange.is_in_range()
+    :one_way(message) => message.is_in_range()
+  }
+}
+
+spec fn Input.fits(self, line: Line, options: Options) -> Bool {
+  match self {
+    :exchange(exchange) => exchange.fits(line, options)
+    :one_way(message) => message.fits(line, options)
+  }
+}
+
+// The message that came from the peer.
+spec fn Input.reply(self) -> OneWay {
+  match self {
+    :exchange(exchange) => reply_of(exchange)
+    :one_way(message) => message
+  }
+}
+
+spec fn reply_of(exchange: Exchange) -> OneWay {
+  OneWay { remote_sent: exchange.remote_sent, local_received: exchange.local_received }
+}
+
+spec fn has_exchange(inputs: [Input], exchange: Exchange) -> Bool {
+  inputs.has(:exchange(exchange))
+}
+
+spec fn has_reply(inputs: [Input], reply: OneWay) -> Bool {
+  any input in inputs { input.reply() == reply }
 }
 
 // Whether the true local time, offset, rate and drift are in the ranges that were given.
@@ -322,19 +372,20 @@ spec fn Clocks.is_local_within(self, instant: Instant, low: Int, high: Int) -> B
   low * scale <= @line.rise * instant.count + @line.base * @parts <= high * scale
 }
 
-// Whether these clocks keep to the options, and timed all of the exchanges.
-spec fn Clocks.recorded_all(self, trips: [Trip], exchanges: [Exchange], options: Options) -> Bool {
+// Whether these clocks keep to the options, and timed all of the inputs.
+spec fn Clocks.recorded_all(self, trips: [Trip], inputs: [Input], options: Options) -> Bool {
   @parts > 0
     and options.permits(@line)
-    and trips.size == exchanges.size
-    and every i, exchange in exchanges { @recorded(trips[i], exchange, options) }
+    and trips.size == inputs.size
+    and every i, input in inputs { @recorded(trips[i], input, options) }
 }
 
-// The trip's four events came in order, and each reading is at most a tick behind the truth.
-spec fn Clocks.recorded(self, trip: Trip, exchange: Exchange, options: Options) -> Bool {
-  @recorded_request(trip, exchange, options)
-    and trip.received.count <= trip.answered.count
-    and @recorded_reply(trip, exchange, options)
+// The trip's events came in order, and each reading is at most a tick behind the truth.
+spec fn Clocks.recorded(self, trip: Trip, input: Input, options: Options) -> Bool {
+  @recorded_reply(trip, input.reply(), options)
+    and if input is :exchange(exchange) {
+      @recorded_request(trip, exchange, options) and trip.received.count <= trip.answered.count
+    }
 }
 
 spec fn Clocks.recorded_request(self, trip: Trip, exchange: Exchange, options: Options) -> Bool {
@@ -344,26 +395,21 @@ spec fn Clocks.recorded_request(self, trip: Trip, exchange: Exchange, options: O
     and @is_remote_within(trip.received, remote_received, remote_received + options.remote_tick)
 }
 
-spec fn Clocks.recorded_reply(self, trip: Trip, exchange: Exchange, options: Options) -> Bool {
-  Exchange { remote_sent, local_received, .. } = exchange
+spec fn Clocks.recorded_reply(self, trip: Trip, reply: OneWay, options: Options) -> Bool {
+  OneWay { remote_sent, local_received } = reply
   trip.answered.count <= trip.returned.count
     and @is_remote_within(trip.answered, remote_sent, remote_sent + options.remote_tick)
     and @is_local_within(trip.returned, local_received, local_received + options.local_tick)
 }
 
-proof fn recorded_exchanges_fit(
-  clocks: Clocks,
-  trips: [Trip],
-  exchanges: [Exchange],
-  options: Options,
-) {
-  require clocks.recorded_all(trips, exchanges, options)
-  claim every i, exchange in exchanges { exchange.fits(clocks.line, options) } by {
+proof fn recorded_inputs_fit(clocks: Clocks, trips: [Trip], inputs: [Input], options: Options) {
+  require clocks.recorded_all(trips, inputs, options)
+  claim every i, input in inputs { input.fits(clocks.line, options) } by {
     // Its reply fits.
-    recorded_reply_fits(clocks, trips[i], exchange, options)
+    recorded_reply_fits(clocks, trips[i], input.reply(), options)
 
-    // So does its request, and since the events were in order, no reading went back by over a tick.
-    recorded_request_fits(clocks, trips[i], exchange, options)
+    // So does any request, and since the events were in order, no reading went back by over a tick.
+    if input is :exchange(exchange) { recorded_request_fits(clocks, trips[i], exchange, options) }
   }
 }
 
@@ -377,10 +423,10 @@ proof fn recorded_request_fits(clocks: Clocks, trip: Trip, exchange: Exchange, o
   mul_monotonic(trip.sent.count, latest_arrival * clocks.parts, clocks.line.rise)
 }
 
-proof fn recorded_reply_fits(clocks: Clocks, trip: Trip, exchange: Exchange, options: Options) {
+proof fn recorded_reply_fits(clocks: Clocks, trip: Trip, reply: OneWay, options: Options) {
   require clocks.parts > 0, options.permits(clocks.line)
-  require clocks.recorded_reply(trip, exchange, options)
-  claim exchange.reply_fits(clocks.line, options)
+  require clocks.recorded_reply(trip, reply, options)
+  claim reply.fits(clocks.line, options)
 }
 
 // A rising line is between its heights at two whole times, at every instant between them.

@@ -1,4 +1,4 @@
-// The same promises for a rate that wanders. They hold for any history, and any order of exchanges.
+// The same promises for a rate that wanders. They hold for any history, and any order of inputs.
 
 part of proved
 
@@ -9,27 +9,28 @@ pub spec data WanderingClocks { path: Path, parts: Int }
 // that can be as fine as you like, and the local time is also multiplied by the path's run.
 pub spec data Event { remote: Int, local: Int }
 
+// A one-way message has only the last two of these events.
 pub spec data Journey { sent: Event, received: Event, answered: Event, returned: Event }
 
 // If the rate wanders within the limit from the start, no jump is reported, and every range holds
 // the truth.
 pub fn wandering_from_the_start(
   options: Options,
-  exchanges: [Exchange],
+  inputs: [Input],
   remote: Int,
   clocks: ProofOnly<WanderingClocks>,
   journeys: ProofOnly<List<Journey>>,
 ) -> Answers {
-  proved require clocks.recorded_all(journeys, exchanges, options)
-  claim succeeds == (are_in_range(exchanges) and clock_drift.is_in_range(remote))
+  proved require clocks.recorded_all(journeys, inputs, options)
+  claim succeeds == (are_in_range(inputs) and clock_drift.is_in_range(remote))
   claim if succeeds {
     result.epoch == 0 and clocks.are_within(result, remote, options)
   }
 
-  // No delay is negative, so the true path fits every exchange, and is never ruled out.
-  proof journeys_fit(clocks, journeys, exchanges, options)
+  // No delay is negative, so the true path fits every input, and is never ruled out.
+  proof journeys_fit(clocks, journeys, inputs, options)
   var estimator = Estimator.new(options)
-  add_all_along(edit estimator, exchanges, clocks)
+  add_all_along(edit estimator, inputs, clocks)
   ask_along(estimator, remote, clocks)
 }
 
@@ -37,20 +38,20 @@ pub fn wandering_from_the_start(
 // every range holds the truth again.
 pub fn wandering_again(
   before: Estimator,
-  exchanges: [Exchange],
+  inputs: [Input],
   remote: Int,
   clocks: ProofOnly<WanderingClocks>,
   journeys: ProofOnly<List<Journey>>,
 ) -> Answers {
-  proved require clocks.recorded_all(journeys, exchanges, before.options)
-  claim succeeds == (are_in_range(exchanges) and clock_drift.is_in_range(remote))
+  proved require clocks.recorded_all(journeys, inputs, before.options)
+  claim succeeds == (are_in_range(inputs) and clock_drift.is_in_range(remote))
   claim if succeeds {
     result.epoch == before.epoch
       or (result.epoch == before.epoch + 1 and clocks.are_within(result, remote, before.options))
   }
 
   var estimator = copy before
-  add_all_along(edit estimator, exchanges, clocks)
+  add_all_along(edit estimator, inputs, clocks)
   ask_along(estimator, remote, clocks)
 }
 
@@ -59,7 +60,7 @@ pub fn wandering_again(
 pub fn wandering_after_a_split_exchange(
   before: Estimator,
   split: Exchange,
-  exchanges: [Exchange],
+  inputs: [Input],
   remote: Int,
   old_clocks: ProofOnly<WanderingClocks>,
   clocks: ProofOnly<WanderingClocks>,
@@ -68,9 +69,9 @@ pub fn wandering_after_a_split_exchange(
 ) -> Answers? {
   proved require old_clocks.parts > 0 and before.considers_path(old_clocks.path)
   proved require old_clocks.recorded_request(split_journey, split, before.options)
-  proved require clocks.recorded_reply(split_journey, split, before.options)
-  proved require clocks.recorded_all(journeys, exchanges, before.options)
-  claim if split.is_in_range() and are_in_range(exchanges) and clock_drift.is_in_range(remote) {
+  proved require clocks.recorded_reply(split_journey, reply_of(split), before.options)
+  proved require clocks.recorded_all(journeys, inputs, before.options)
+  claim if split.is_in_range() and are_in_range(inputs) and clock_drift.is_in_range(remote) {
     succeeds
   }
 
@@ -78,31 +79,34 @@ pub fn wandering_after_a_split_exchange(
     answers.epoch == before.epoch + 1 and clocks.are_within(answers, remote, before.options)
   }
 
-  proof journeys_fit(clocks, journeys, exchanges, before.options)
+  proof journeys_fit(clocks, journeys, inputs, before.options)
   var estimator = copy before
   if estimator.add(split) == :same_epoch { return none }
-  proof journey_fits(old_clocks, split_journey, split, before.options)
-  add_all_along(edit estimator, exchanges, clocks)
+  proof journey_fits(old_clocks, split_journey, :exchange(split), before.options)
+  add_all_along(edit estimator, inputs, clocks)
   ask_along(estimator, remote, clocks)
 }
 
-fn add_all_along(
-  edit estimator: Estimator,
-  exchanges: [Exchange],
-  clocks: ProofOnly<WanderingClocks>,
-) {
+fn add_all_along(edit estimator: Estimator, inputs: [Input], clocks: ProofOnly<WanderingClocks>) {
   spec before = old estimator
   spec path = clocks.path
 
   proved require not estimator.options.is_straight() and estimator.options.permits_path(path)
-  proved require every exchange in exchanges {
-    if exchange.is_in_range() { exchange.fits_path(path, estimator.options) }
+  proved require every input in inputs {
+    if input.is_in_range() { input.fits_path(path, estimator.options) }
   }
 
-  claim succeeds == are_in_range(exchanges)
+  claim succeeds == are_in_range(inputs)
   claim estimator.options == before.options and keeps_or_finds(before, path, estimator)
 
-  for exchange in exchanges { _ = estimator.add(exchange) }
+  for input in inputs { add_input(edit estimator, input) }
+}
+
+spec fn Input.fits_path(self, path: Path, options: Options) -> Bool {
+  match self {
+    :exchange(exchange) => exchange.fits_path(path, options)
+    :one_way(message) => message.fits_path(path, options)
+  }
 }
 
 // A path that was considered still is, in the same epoch. Any other is, once one new epoch begins.
@@ -173,31 +177,28 @@ spec fn WanderingClocks.is_local_within(self, event: Event, low: Int, high: Int)
   low * @path.pace.run * @parts <= event.local <= high * @path.pace.run * @parts
 }
 
-// Whether there's a wander limit, and these clocks keep to the options and timed all the exchanges.
+// Whether there's a wander limit, and these clocks keep to the options and timed all the inputs.
 spec fn WanderingClocks.recorded_all(
   self,
   journeys: [Journey],
-  exchanges: [Exchange],
+  inputs: [Input],
   options: Options,
 ) -> Bool {
   @parts > 0
     and not options.is_straight()
     and options.permits_path(@path)
-    and journeys.size == exchanges.size
-    and every i, exchange in exchanges { @recorded(journeys[i], exchange, options) }
+    and journeys.size == inputs.size
+    and every i, input in inputs { @recorded(journeys[i], input, options) }
 }
 
-// The four events came in order, and each reading is at most a tick behind the truth.
-spec fn WanderingClocks.recorded(
-  self,
-  journey: Journey,
-  exchange: Exchange,
-  options: Options,
-) -> Bool {
-  @recorded_request(journey, exchange, options)
-    and journey.received.remote <= journey.answered.remote
-    and journey.received.local <= journey.answered.local
-    and @recorded_reply(journey, exchange, options)
+// The events came in order, and each reading is at most a tick behind the truth.
+spec fn WanderingClocks.recorded(self, journey: Journey, input: Input, options: Options) -> Bool {
+  @recorded_reply(journey, input.reply(), options)
+    and if input is :exchange(exchange) {
+      @recorded_request(journey, exchange, options)
+        and journey.received.remote <= journey.answered.remote
+        and journey.received.local <= journey.answered.local
+    }
 }
 
 spec fn WanderingClocks.recorded_request(
@@ -216,10 +217,10 @@ spec fn WanderingClocks.recorded_request(
 spec fn WanderingClocks.recorded_reply(
   self,
   journey: Journey,
-  exchange: Exchange,
+  reply: OneWay,
   options: Options,
 ) -> Bool {
-  Exchange { remote_sent, local_received, .. } = exchange
+  OneWay { remote_sent, local_received } = reply
   journey.answered.local <= journey.returned.local
     and @pass_through(journey.answered)
     and @is_remote_within(journey.answered, remote_sent, remote_sent + options.remote_tick)
@@ -229,33 +230,28 @@ spec fn WanderingClocks.recorded_reply(
 proof fn journeys_fit(
   clocks: WanderingClocks,
   journeys: [Journey],
-  exchanges: [Exchange],
+  inputs: [Input],
   options: Options,
 ) {
-  require clocks.recorded_all(journeys, exchanges, options)
-  claim every i, exchange in exchanges {
-    if exchange.is_in_range() { exchange.fits_path(clocks.path, options) }
+  require clocks.recorded_all(journeys, inputs, options)
+  claim every i, input in inputs {
+    if input.is_in_range() { input.fits_path(clocks.path, options) }
   } by {
-    journey_fits(clocks, journeys[i], exchange, options)
+    journey_fits(clocks, journeys[i], input, options)
   }
 }
 
-proof fn journey_fits(
-  clocks: WanderingClocks,
-  journey: Journey,
-  exchange: Exchange,
-  options: Options,
-) {
-  require clocks.parts > 0, clocks.path.pace.run > 0, exchange.is_in_range()
-  claim if clocks.recorded_request(journey, exchange, options) {
+proof fn journey_fits(clocks: WanderingClocks, journey: Journey, input: Input, options: Options) {
+  require clocks.parts > 0, clocks.path.pace.run > 0, input.is_in_range()
+  claim if input is :exchange(exchange) and clocks.recorded_request(journey, exchange, options) {
     exchange.request_fits_path(clocks.path, options)
   }
 
-  claim if clocks.recorded_reply(journey, exchange, options) {
-    exchange.reply_fits_path(clocks.path, options)
+  claim if clocks.recorded_reply(journey, input.reply(), options) {
+    input.reply().fits_path(clocks.path, options)
   }
 
-  claim if clocks.recorded(journey, exchange, options) { exchange.fits_path(clocks.path, options) }
+  claim if clocks.recorded(journey, input, options) { input.fits_path(clocks.path, options) }
 }
 
 // A path has more heights than any list in a program. This shows that there are such paths, so the
