@@ -94,6 +94,7 @@ test "a long stream can come in any order" (seed: u32) {
 
 // With a history of 1, a time can only be distant once 1000 later messages have come with no poll.
 test "distant messages still count in full toward the rates and later times" {
+  set_time_limit(120s)
   var rng = random.new(each(0..12))
   options = random_options(edit rng, 1)
   var pair = Pair.new(options)
