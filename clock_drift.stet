@@ -53,7 +53,9 @@ pub data Options {
 
   // A remote time is old once this many of the epoch's requests have a later arrival timestamp.
   // With a wander limit, an answer about an old time may be wider than it has to be, and an
-  // exchange that's old when it's added is ignored unless it shows a jump.
+  // exchange that's old when it's added is ignored unless it shows a jump. An answer may also be
+  // wider once 1,000 times this many later one-way messages have come with no exchange between
+  // them.
   history: HistoryLength = 64,
 }
 
@@ -115,7 +117,7 @@ pub fn Estimator.new(options: Options = Options {}) -> Estimator {
 }
 
 // Takes in a round trip, and says whether it showed that a clock has jumped. Exchanges of one epoch
-// may come in any order. When an epoch begins, drop any other exchanges that are in flight.
+// may come in any order. When an epoch begins, drop any other messages that are in flight.
 pub fn Estimator.add(edit self, exchange: Exchange) -> Outcome fails OutOfRange {
   // A new epoch keeps the request if that showed the jump, and doesn't contradict the reply.
   spec keeps_request = not (old self).explains_request(exchange) and any line: Line {
@@ -491,7 +493,7 @@ pub fn Estimator.drift_ppb(self) -> Interval? {
 }
 
 // The number of points that are being kept, of 16 bytes each. With a wander limit, up to `history`
-// arrival timestamps are kept as well.
+// timestamps are kept as well, and as many again and an index if there are one-way messages.
 pub fn Estimator.point_count(self) -> Int {
   match @fit {
     :lines(region) => region.point_count()

@@ -1,4 +1,4 @@
-import clock_drift { Estimator, Exchange }
+import clock_drift { Estimator, Exchange, OneWay }
 
 test "the example in README.md" {
   var estimator = Estimator.new()
@@ -10,4 +10,8 @@ test "the example in README.md" {
   }
 
   expect estimator.to_local(500) is some(local) and local.low == 5490 and local.high == 5509
+
+  reading = OneWay { remote_sent: 600, local_received: 5597 }
+  expect estimator.add_one_way(reading) == :same_epoch
+  expect estimator.to_local(500) is some(local) and local.low == 5490 and local.high == 5501
 }
