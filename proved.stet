@@ -187,6 +187,8 @@ pub fn drift_from_two_messages(
     }
   } by {
     prove line.rise * shortest_remote <= longest_local * line.run
+
+    // The rate is at most the longest local span over the shortest remote one, which is limited.
     mul_monotonic(longest_local, 9_000_000_000 * shortest_remote, line.run)
   }
 

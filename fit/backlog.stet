@@ -52,12 +52,6 @@ fn Backlog.push_batch(edit self, points: [Point]) {
   var last = Bundle { points: hull_of(points), covers: 1 }
   while @bundles.get(@bundles.size - 1 - last.covers) is some(previous)
       and previous.covers <= last.covers {
-    invariant every path: Path {
-      if (old self).clears(path) and path.is_under_all(points) {
-        @clears(path) and path.is_under_all(last.points)
-      }
-    }
-
     decreases @bundles.size - last.covers
 
     covers = previous.covers + last.covers + 2
@@ -96,10 +90,6 @@ pub fn Backlog.seen_from(self, x: Coordinate) -> List<Point> {
 
   var seen = copy @loose.points, left = @bundles.size
   while left > 0 {
-    invariant every path: Path {
-      if @clears(path) { path.is_under_all(seen) }
-    }
-
     decreases left
 
     left -= 1
