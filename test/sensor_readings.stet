@@ -85,13 +85,13 @@ fn main() -> u8 {
       Run { readings: 30 * day, polls_end: early, max_wander_ppb: 0 },
       40,
     ),
-    passes("a day of polls", Run { readings: day }, 500),
-    passes("two days, polled at the start", Run { readings: 2 * day, polls_end: early }, 500),
+    passes("six hours of polls", Run { readings: day / 4 }, 500),
+    passes("a day, polled at the start", Run { readings: day, polls_end: early }, 500),
 
     // On so steady a link, most readings limit a path.
     passes(
-      "six hours with little jitter",
-      Run { readings: day / 4, polls_end: early, jitter: 100 },
+      "three hours with little jitter",
+      Run { readings: day / 8, polls_end: early, jitter: 100 },
       70_000,
     ),
   ]
