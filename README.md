@@ -108,15 +108,19 @@ Adding a one-way message takes about 70 ns with no wander limit, and 3 to 10 µs
 ## What's proved
 **No timestamp can overflow the arithmetic or cause a panic,** whatever the options. One that's out of range is refused, and changes nothing. That goes for exchanges and one-way messages alike.
 
-### With no wander limit
-A line here has any rational rate and offset, and fits an exchange or a one-way message if it gives no message a negative delay. The promises about a whole run are in proved.stet, and the rest are in clock_drift.stet.
-
-**The truth is in every range.** "Steady" means within the options that you gave, and "the truth" is the true local time, offset, rate and drift. Any mix of exchanges and one-way messages is covered, in any order.
+**The truth is in every range,** with or without a wander limit. "The truth" is the true local time and offset, and the true rate and drift at every moment. Clocks are "steady" if they keep to the ticks, the drift limit and the wander limit that you gave. This covers any mix of exchanges and one-way messages, any delays, any order and any history, and old and distant times too.
 - If both clocks run steadily from the start, no jump is reported, and every range holds the truth.
-- Whatever came before, exchanges and one-way messages from steady clocks begin at most one more epoch. Once they have, every range holds the truth again. That's also so if the jump came during the exchange that reveals it, provided that the clocks were steady before and the epoch still allowed their line.
-- Nothing is promised between a jump and the message that reveals it, or if you add a message from before the jump after that one.
+- After a jump, clocks that run steadily again begin at most one more epoch. Once they have, every range holds the truth again.
+- That's also so if the jump came during the exchange that reveals it, provided that the clocks were steady until then, and the epoch still allowed their true line or path.
 
-**You get an answer.** The exchanges that are named here are ones of the current epoch for which `add` returned `:same_epoch`, and such a one-way message will do for a reply.
+Nothing is promised from a jump until a new epoch begins, and that may never happen: a small jump looks like a delay, and one-way messages can't reveal a restart. Nor is anything promised if you add a message from before the jump once the new epoch has begun.
+
+The promises about a whole run are in proved.stet and proved_wander.stet, and the rest are in clock_drift.stet. They cover a line with any rational rate and offset, and a path with any rational local time at each whole remote time.
+
+### Only with no wander limit
+With a wander limit, it's only tested that you get an answer, that it's narrow, and that jumps are noticed. With none, those are proved too. A line *fits* if it keeps to any drift limit, and gives none of the epoch's messages a negative delay.
+
+**You get an answer.** Here, a one-way message will do for a reply. Count only this epoch's exchanges and messages for which you got `:same_epoch`.
 - A time, an offset or a drift is none exactly when some line that fits takes it beyond an Int.
 - A reading from between one request's arrival and a reply's departure, with a tick to spare at each end, has an offset. It converts to a time between that request's departure and a tick after that reply's arrival.
 - A request and a later reply give a drift, unless they'd allow a rate of over 9 billion.
@@ -127,14 +131,10 @@ A line here has any rational rate and offset, and fits an exchange or a one-way 
 - Neither end of a time, an offset or a drift could be moved in by 1. Each end of `rates` is the rate of a line that fits, and `high` is only none if some line is steeper than any Int.
 - Each point that's kept rules out a line that the rates and all the other points would allow.
 
-**Epochs.** A new one begins exactly when no line is left, or a clock's readings go back by more than its tick within the exchange. Its lines are then limited by that exchange's reply, and by nothing older. They're also limited by its request, exactly when that fitted no old line and the exchange fits some line by itself. If a one-way message begins an epoch, its lines are limited by that message and nothing else.
-
-### With a wander limit
-A path here has any rational local time at each whole remote time. These hold for any mix of exchanges and one-way messages, any delays, any order and any history, and for old and distant times too. The promises about a whole run are in proved_wander.stet.
-- If the rate wanders within your limit from the start, no jump is reported. Every range that you get holds the true local time or offset, or the true rate or drift at every moment.
-- Whatever came before, exchanges and one-way messages from such clocks begin at most one more epoch, and once they have, every range holds the truth again. That's also so if the jump came during the exchange that reveals it, on the same conditions as for a line.
-
-That you get an answer, that it's narrow, and that jumps are noticed are only tested.
+**Jumps are noticed.**
+- A new epoch begins exactly when no line fits, or when a clock's readings go back by more than its tick within an exchange.
+- Nothing older limits the new epoch's lines. It starts with the one-way message that began it, or with that exchange's reply.
+- It keeps the exchange's request too, exactly when that fitted no old line and the exchange fits some line by itself.
 
 ## What's checked at run time
 An option outside its range panics. So would a count of epochs that didn't fit in an Int, or a count of points over 2^56.
