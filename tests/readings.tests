@@ -1,0 +1,49 @@
+// Worked cases for long runs of a sensor's readings, with a wander limit.
+import clock_drift { Estimator, Exchange, Interval, OneWay, Options }
+
+const exact = Options { local_tick: 0, remote_tick: 0 }
+const millisecond = 1_000_000
+
+fn exchange(t1: Int, t2: Int, t3: Int, t4: Int) -> Exchange {
+  Exchange { local_sent: t1, remote_received: t2, remote_sent: t3, local_received: t4 }
+}
+
+fn span(low: Int, high: Int) -> Interval { Interval { low, high } }
+
+test "readings grow distant though polls come between them" {
+  var estimator =
+    Estimator.new(Options { ..exact, max_drift_ppm: 200, max_wander_ppb: 5000, history: 10 })
+  for round in 0..=45_000 {
+    now = round * 100 * millisecond
+    outcome = if round % 5000 == 0 {
+      estimator.add(exchange(now - millisecond, now, now, now + millisecond))
+    } else {
+      estimator.add_one_way(OneWay { remote_sent: now, local_received: now + millisecond })
+    }
+
+    expect outcome == :same_epoch
+  }
+
+  expect estimator.point_count() <= 25_000
+  expect estimator.drift_ppb() == span(-5445, 5445)
+  expect estimator.to_local(4_250_000_000_000) == span(4_249_998_375_001, 4_250_001_000_000)
+  expect estimator.to_local(250_000_000_000) is some(local)
+    and local.low == 249_998_375_001
+    and 250_001_000_000 <= local.high <= 250_001_624_999
+}
+
+test "a time with one too few later readings isn't distant" {
+  var estimator = Estimator.new(Options { ..exact, max_wander_ppb: 100_000_000, history: 2 })
+  expect estimator.add(exchange(0, 0, 0, 0)) == :same_epoch
+  for round in 1..=5000 {
+    now = 1000 * round
+    delay = if round == 1 or round == 5000 { 0 } else { 10 }
+    expect estimator.add_one_way(OneWay { remote_sent: now, local_received: now + delay })
+      == :same_epoch
+    if round == 4000 {
+      expect estimator.add(exchange(4_000_490, 4_000_500, 4_000_500, 4_000_510)) == :same_epoch
+    }
+  }
+
+  expect estimator.to_local(3_001_000) == span(2_927_842, 3_001_010)
+}
