@@ -146,6 +146,27 @@ test "with no polls, the points stay few, and exchanges at distant times still c
   expect estimator.add(exchange_at(0, 2)) == :new_epoch
 }
 
+// The last 1000 times the history are kept, with up to 1000 more that don't make a group yet. The
+// rest are the exchanges' points, a few corners, and one batch.
+test "however the polls are spaced, the points level off" (seed: u32) {
+  var rng = random.new(seed)
+  options = Options { ..tenth, history: 2 + rng.below(3) }
+  longest_gap = 1000 * options.history * [1, 1, 3][rng.below(3)]
+  var estimator = Estimator.new(options), next_poll = 0
+  for round in 0..4000 * options.history {
+    time = round * period
+    if round == next_poll {
+      expect estimator.add(exchange_at(time, 0)) == :same_epoch
+      next_poll += longest_gap - rng.below(longest_gap / 2)
+    } else {
+      expect estimator.add_one_way(OneWay { remote_sent: time, local_received: time })
+        == :same_epoch
+    }
+
+    expect estimator.point_count() <= 1000 * (options.history + 1) + 100
+  }
+}
+
 // An exchange that takes no time, while the local clock is ahead by the offset.
 fn exchange_at(remote: Int, offset: Int) -> Exchange {
   local = remote + offset
