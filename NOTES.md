@@ -1,7 +1,7 @@
 # Notes
 
 ## Open questions about the spec
-**With a wander limit, how long should one-way messages count in full when there are no polls?** Only requests make a time old, so for a unit that's polled just after it starts, no reading ever grows old. Some fixed share of its readings limit a path near their own time, so keeping every answer as narrow as possible would take memory in proportion to the epoch's length, against rule 8. I kept rule 8, and added *distant* times (see below), which begin 1,000 × `history` readings back. By default that's 107 minutes at ten a second, and a unit that's polled more often than that has none. The 1,000 is my choice. Counting each reading as a request would have made a reading or a poll old after 6.4 seconds.
+None.
 
 ## Rules that must always hold
 A path is a way in which local time can run against remote time. Its rate is never negative, and keeps to any drift limit. Its fastest rate in the epoch is at most its slowest times (1 + the wander limit / 1,000,000,000), so with a wander limit of 0 it's a line. Clocks that follow a path are steady.
@@ -33,6 +33,6 @@ These hold for any mix of exchanges and one-way messages. What they say of an ex
 - A remote time is old once at least `history` of the epoch's requests have a later arrival timestamp, and an exchange is old if either of its remote timestamps is. That's judged before the exchange's own request is counted.
 - An old exchange that begins no epoch changes nothing, so its request doesn't count toward the history. Nor does a request that a new epoch left out.
 - A one-way message is old if its remote timestamp is, and is then treated as an old exchange is. It never makes a time old.
-- With a wander limit, a remote time may be distant once 1,000 × `history` one-way messages with later timestamps have been added with no exchange counted between them. Distant one-way messages still count in full at the times that aren't, for answers and against the messages from those times. An answer about a distant time may have a higher `high` than it needs, and a request that arrived at one may be compared with only some of them. Nothing is ignored for being distant, and exchanges lose nothing by it.
+- With a wander limit, a remote time may be distant once 1,000 × `history` one-way messages with later timestamps have been added in the epoch, whether or not exchanges came between them. Distant one-way messages still count in full at the times that aren't, for answers and against the messages from those times. An answer about a distant time may have a higher `high` than it needs, and a request that arrived at one may be compared with only some of them. Nothing is ignored for being distant, and exchanges lose nothing by it.
 - A request's point stands a tick after its arrival timestamp, and is old once that time is. So a remote tick that spans many polls keeps a point for each of them, which rule 4 needs.
 - A tick can be up to 10^17, `max_drift_ppm` up to 1,000,000, and the wander limit up to 1,000,000,000. None can be negative, and the history is at least 1. A value outside those ranges is the caller's bug, and panics.

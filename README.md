@@ -73,7 +73,7 @@ A remote time is *old* once at least `history` of the epoch's requests have a la
 - An exchange that's already old when you add it begins a new epoch if no path fits it together with those that aren't old, as when the peer restarts, and never if it fits the whole epoch. If it begins none, it's ignored.
 - All of that goes for a one-way message too, which is old if its remote timestamp is. It never makes a time old.
 
-So that memory doesn't keep growing when you stop polling, a remote time may become *distant* once 1,000 × `history` one-way messages with later timestamps have been added with no exchange between them. By default, that takes 107 minutes at ten a second.
+So that memory doesn't keep growing however seldom you poll, a remote time may become *distant* once 1,000 × `history` one-way messages with later timestamps have been added in the epoch, whether or not exchanges came between them. By default, that takes 107 minutes at ten a second.
 - One-way messages that grow distant still count in full at the times that aren't: toward answers about those times, and toward the drift, the rates and the jumps that messages from those times show.
 - An answer about a distant time still covers every path, but its `high` may be greater than necessary. If you add an exchange from a distant time, it counts, but may be compared with only some of the one-way messages around it.
 
@@ -89,7 +89,7 @@ For example, two oscillators that are stable to ±0.5 ppm and age by 1 ppm a yea
 A limit that's too small brings false jumps, and intervals that miss the truth. One that's too large only widens the intervals, and lets larger jumps go unnoticed. Each 1,000 adds up to about a microsecond to each end for every second between a reading and the nearest quick exchange.
 
 ### Choosing the history
-Take the longest time from when the remote clock makes a reading until you convert it, or from when a request arrives until you add its exchange, if that's longer. The history should be more than the number of requests that you send in that time. If you poll once a second, the default suits readings that are up to a minute late, and those that are five minutes late need over 300. While the clocks are steady, a history that's too short never makes an answer wrong, but it may be wider, or none. A longer one costs time and memory in proportion. If you seldom poll, it should also be more than a thousandth of the one-way messages that come in that time.
+Take the longest time from when the remote clock makes a reading until you convert it, or from when a request arrives until you add its exchange, if that's longer. The history should be more than the number of requests that you send in that time. If you poll once a second, the default suits readings that are up to a minute late, and those that are five minutes late need over 300. While the clocks are steady, a history that's too short never makes an answer wrong, but it may be wider, or none. A longer one costs time and memory in proportion. However often you poll, it should also be more than a thousandth of the one-way messages that come in that time, so at ten a second, readings that are converted a day late need over 864.
 
 ## Jumps
 A new epoch begins with the first message that doesn't fit. If that's a reply, its request may be from before the jump, and is left out. The same goes for an exchange in which a clock's readings go back by more than its tick. If you have other exchanges or one-way messages in flight when an epoch begins, drop them for the same reason, since one from before the jump can bring back the old clocks' line.

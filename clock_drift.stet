@@ -54,8 +54,7 @@ pub data Options {
   // A remote time is old once this many of the epoch's requests have a later arrival timestamp.
   // With a wander limit, an answer about an old time may be wider than it has to be, and an
   // exchange that's old when it's added is ignored unless it shows a jump. An answer may also be
-  // wider once 1,000 times this many later one-way messages have come with no exchange between
-  // them.
+  // wider once 1,000 times this many later one-way messages have come.
   history: HistoryLength = 64,
 }
 

@@ -76,7 +76,6 @@ pub fn Corridor.add(edit self, request: Point, reply: Point, arrival: Coordinate
   @mirrored_floors.insert(mirrored_request)
   @ceilings.insert(reply)
   @history.add(arrival)
-  @stream.restart()
   if @history.horizon() is some(horizon) { @ceilings.insert_all(@backlog.take_before(horizon)) }
   @forget_old_points()
   none

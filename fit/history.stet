@@ -24,15 +24,13 @@ pub fn History.horizon(self) -> Coordinate? {
 // so that they last at least as long as they would between polls.
 const group_size = 1000
 
-// Says which remote times are distant, from the one-way messages since the last exchange. Each
-// group of those counts as one arrival, at its earliest timestamp.
+// Says which remote times are distant, from the epoch's one-way messages. Each group of those
+// counts as one arrival, at its earliest timestamp.
 pub type Stream { groups: History, earliest: Coordinate, count: Int } where 0 <= count < group_size
 
 pub fn Stream.new(length: Count) -> Stream {
   Stream { groups: History.new(length), earliest: 0, count: 0 }
 }
-
-pub fn Stream.restart(edit self) { self = Stream.new(@groups.length) }
 
 pub fn Stream.add(edit self, sent: Coordinate) {
   // Otherwise a stale message that's sent again and again would hold every group back.

@@ -34,7 +34,4 @@ test "the distant times keep up with a stream, whatever strays are in it" {
   }
 
   expect stream.horizon() is some(horizon) and 16_900 <= horizon <= 18_001
-
-  stream.restart()
-  expect stream.horizon() is none
 }

@@ -92,7 +92,7 @@ test "a long stream can come in any order" (seed: u32) {
   for _ in 0..30 { pair.expect_same_at(rng.below(600 * period) - 50 * period) }
 }
 
-// With a history of 1, a time can only be distant once 1000 later messages have come with no poll.
+// With a history of 1, a time can only be distant once 1000 later messages have come.
 test "distant messages still count in full toward the rates and later times" {
   set_time_limit(120s)
   var rng = random.new(each(0..12))
@@ -122,10 +122,14 @@ fn prompt(round: Int, is_reply: Bool) -> Reading {
   Reading { remote: time, local_sent: if is_reply { time } else { none }, local_received: time }
 }
 
-test "while polls come, no time is distant" {
+test "while polls come, no time is distant until enough later messages have" {
   var pair = Pair.new(tenth)
-  for round in 0..9000 { pair.add(prompt(round, round % 3000 == 0)) }
-  for round in 0..9000 by 50 { pair.expect_same_at(round * period) }
+  for round in 0..9000 {
+    pair.add(prompt(round, round % 3000 == 0))
+    if round % 50 == 0 { pair.expect_same_at(max(round - 2999, 0) * period) }
+  }
+
+  for round in 6000..9000 by 50 { pair.expect_same_at(round * period) }
 }
 
 test "with no polls, the points stay few, and exchanges at distant times still count" {
