@@ -1,0 +1,87 @@
+// Checks that a call's time doesn't grow in proportion to the points or to the epoch's length. Each
+// kind of run is made at two sizes, of which the larger has dozens of times as many readings.
+import clock_drift { Estimator, Exchange, OneWay, Options }
+import random
+import ./timing { cpu_time, is_within, passes }
+
+// This is so long that a million delays can follow a parabola, and still keep to the wander limit.
+const period = 1_000_000_000_000
+
+// Logarithms and the processor's caches make the larger run's calls up to about twice as slow.
+const most_growth = 5
+
+// On each of these, most readings limit a path, and so are kept until they're distant.
+type Link = steady | noisy | slowing
+
+data Run { link: Link, readings: Int, history: Int }
+
+// The mean times, for the last fifth of the readings and for a conversion after them.
+data Costs { reading: Int, conversion: Int }
+
+fn Run.delay(self, round: Int, edit rng: random.Rng) -> Int {
+  match @link {
+    :steady => 0
+    :noisy => rng.below(period / 100_000)
+    :slowing => @readings.pow(2) - round.pow(2)
+  }
+}
+
+fn poll(remote: Int) -> Exchange {
+  Exchange {
+    local_sent: remote,
+    remote_received: remote,
+    remote_sent: remote,
+    local_received: remote,
+  }
+}
+
+fn Run.costs(self) -> Costs {
+  var rng = random.new(1)
+  messages = List.filled_by(@readings, round => OneWay {
+    remote_sent: round * period,
+    local_received: round * period + @delay(round, edit rng),
+  })
+
+  options = Options { max_drift_ppm: 200, max_wander_ppb: 5000, history: @history }
+  var estimator = Estimator.new(options)
+  _ = estimator.add(poll(-@readings * period))
+
+  timed = @readings / 5
+  for message in messages[..@readings - timed] { _ = estimator.add_one_way(message) }
+  adding = cpu_time(() => {
+    for message in messages.last_items(timed) { _ = estimator.add_one_way(message) }
+  })
+
+  converting = cpu_time(() => {
+    for _ in 0..1000 {
+      if estimator.to_local(rng.below(@readings * period)) is none { panic("there was a poll") }
+    }
+  })
+
+  if estimator.epoch > 0 { panic("no delay is negative") }
+  Costs { reading: adding / timed, conversion: converting / 1000 }
+}
+
+fn stays_quick(small: Run, large: Run) -> Bool {
+  passes("{large}", () => {
+    usual = small.costs()
+    costs = large.costs()
+    is_within(most_growth, "{large}, a reading", usual.reading, costs.reading)
+      and is_within(most_growth, "{large}, a conversion", usual.conversion, costs.conversion)
+  })
+}
+
+fn main() -> u8 {
+  var results = List<Bool>()
+  for link in Link.all {
+    // The first third of the readings grow distant.
+    results.push(
+      stays_quick(
+        Run { link, readings: 15_000, history: 10 },
+        Run { link, readings: 750_000, history: 500 },
+      )
+    )
+  }
+
+  if results.has(false) { 1 } else { 0 }
+}
