@@ -2,6 +2,7 @@
 // clocks count nanoseconds. Each time is compared with another from the same run, to suit any
 // machine.
 import clock_drift { Estimator, Exchange, Interval, OneWay, Options }
+import random
 import ./timing { cpu_time, is_within, passes }
 
 const millisecond = 1_000_000
@@ -59,7 +60,30 @@ fn some_grow_distant() -> Bool {
     and estimator.drift_ppb() == span(-200_000, 5026)
 }
 
+// The 20,000th reading takes no time.
+fn in_any_order() -> Bool {
+  in_order = List.filled_by(60_000, i => i + 1)
+  interleaved = List.filled_by(60_000, i => i / 2 + i % 2 * 30_000 + 1)
+  var shuffled = copy in_order, rng = random.new(1), times = List<Int>()
+  rng.shuffle(edit shuffled)
+  quick = OneWay { remote_sent: 20_000 * period, local_received: 20_000 * period }
+  for rounds in [in_order, interleaved, shuffled] {
+    var estimator = polled_once(64)
+    times.push(time_to_add(edit estimator, 0, rounds.size - 1, i => {
+      if rounds[i] == 20_000 { quick } else { reading(rounds[i]) }
+    }))
+
+    is_right = estimator.epoch == 0
+      and estimator.to_local(2_001_000_000_000) == span(2_000_598_800_000, 2_001_000_005_249)
+      and estimator.drift_ppb() == span(-200_000, 5334)
+    if not is_right { return false }
+  }
+
+  is_within(10, "60,000 interleaved readings", times[0], times[1])
+    and is_within(10, "60,000 shuffled readings", times[0], times[2])
+}
+
 fn main() -> u8 {
-  results = [passes("some grow distant", some_grow_distant)]
+  results = [passes("some grow distant", some_grow_distant), passes("in any order", in_any_order)]
   if results.has(false) { 1 } else { 0 }
 }
