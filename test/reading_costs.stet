@@ -4,16 +4,19 @@ import clock_drift { Estimator, Exchange, OneWay, Options }
 import random
 import ./timing { cpu_time, is_within, passes }
 
-// This is so long that a million delays can follow a parabola, and still keep to the wander limit.
+// This is so long that two million delays can follow a parabola, and still keep to the wander
+// limit.
 const period = 1_000_000_000_000
 
 // Logarithms and the processor's caches make the larger run's calls up to about twice as slow.
-const most_growth = 5
+const most_growth = 4
 
 // On each of these, most readings limit a path, and so are kept until they're distant.
 type Link = steady | noisy | slowing
 
-data Run { link: Link, readings: Int, history: Int }
+type Order = in_order | reversed | interleaved | shuffled
+
+data Run { link: Link, order: Order = :in_order, readings: Int, history: Int }
 
 // The mean times, for the last fifth of the readings and for a conversion after them.
 data Costs { reading: Int, conversion: Int }
@@ -24,6 +27,18 @@ fn Run.delay(self, round: Int, edit rng: random.Rng) -> Int {
     :noisy => rng.below(period / 100_000)
     :slowing => @readings.pow(2) - round.pow(2)
   }
+}
+
+fn Run.rounds(self, edit rng: random.Rng) -> List<Int> {
+  var rounds = List.filled_by(@readings, round => round)
+  match @order {
+    :in_order => {}
+    :reversed => rounds.reverse()
+    :interleaved => rounds.sort_by(round => round % (@readings / 2))
+    :shuffled => rng.shuffle(edit rounds)
+  }
+
+  rounds
 }
 
 fn poll(remote: Int) -> Exchange {
@@ -37,7 +52,7 @@ fn poll(remote: Int) -> Exchange {
 
 fn Run.costs(self) -> Costs {
   var rng = random.new(1)
-  messages = List.filled_by(@readings, round => OneWay {
+  messages = @rounds(edit rng).map(round => OneWay {
     remote_sent: round * period,
     local_received: round * period + @delay(round, edit rng),
   })
@@ -75,12 +90,14 @@ fn main() -> u8 {
   var results = List<Bool>()
   for link in Link.all {
     // The first third of the readings grow distant.
-    results.push(
-      stays_quick(
-        Run { link, readings: 15_000, history: 10 },
-        Run { link, readings: 750_000, history: 500 },
-      )
-    )
+    short = Run { link, readings: 15_000, history: 10 }
+    results.push(stays_quick(short, Run { link, readings: 1_200_000, history: 800 }))
+
+    // None does.
+    for order in Order.all {
+      small = Run { link, order, readings: 1500, history: 64 }
+      results.push(stays_quick(small, Run { ..small, readings: 48_000 }))
+    }
   }
 
   if results.has(false) { 1 } else { 0 }
