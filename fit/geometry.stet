@@ -32,6 +32,11 @@ pub fn Slope.height_at(self, through: Point, x: Coordinate) -> i128 {
   through.y - (i128(@rise) * (through.x - x)).floor_div(@run)
 }
 
+// How far a point is over the line that has this slope and goes through another, times the run.
+pub fn Slope.lift(self, through: Point, point: Point) -> i128 {
+  i128(point.y - through.y) * @run - i128(point.x - through.x) * @rise
+}
+
 pub fn Slope.times_rounded_down(self, scale: Size) -> i128 {
   claim every line: Line {
     if line.run > 0 and line.is_at_least(self) { result * line.run <= line.rise * scale }
