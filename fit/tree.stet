@@ -1,0 +1,221 @@
+// Ceilings in order of x, so that a view can find the best of them without looking at many.
+//
+// From one side, some ceilings limit a path just as their hull does. Each fork has the edge of its
+// hull that bridges its two children, and the better end of that edge is in the better child.
+//
+// A fork parts its ceilings by the first bit in which their x differ. So whatever order they come
+// in, there's nothing to rebalance, and each is under a fork for at most each bit.
+
+import ./geometry { Point, max_coordinate, slope_between }
+import ./path { Path }
+import ./view { View }
+
+const max_forks = 64
+
+// A leaf is split when it gets this many ceilings.
+const leaf_size = 32
+
+// The left child is the node at `children`, and the right child is the next one.
+data Fork { children: Size, left: Point, right: Point } where left.x < right.x
+
+type Node = leaf(List<Point>) | fork(Fork)
+
+// The root is the first node, and is the only leaf in use that can be empty. The nodes are in a
+// list since recursion could run out of stack, which callers are promised won't happen.
+pub type Tree { nodes: List<Node>, unused_pairs: List<Size>, pub readonly count: Int }
+  claim @nodes.size > 0 and @count == @nodes.sum(node => node.count())
+  claim every node in @nodes { node.is_within(@nodes.size) }
+  claim every pair in @unused_pairs { pair + 1 < @nodes.size }
+
+pub fn Tree.new() -> Tree { Tree { nodes: [:leaf([])], unused_pairs: [], count: 0 } }
+
+// Adds a ceiling. Of two with the same x, only the lower is kept.
+pub fn Tree.insert(edit self, point: Point) {
+  var at = 0, above = List<Size>()
+  for _ in 0..max_forks {
+    :fork(fork) = @nodes[at] else break
+    if not fork.spans(point.x) { break }
+    above.push(at)
+    at = fork.child_for(point.x)
+  }
+
+  match @swap(at, :leaf([])) {
+    :leaf(points) => @put_leaf(at, with_point(points, point))
+    :fork(fork) => if point.x < fork.left.x {
+      @put_fork(at, :leaf([point]), :fork(fork), point, fork.left)
+    } else {
+      @put_fork(at, :fork(fork), :leaf([point]), fork.left, point)
+    }
+  }
+
+  for id in reverse above {
+    if @nodes[id] is :fork(fork) and fork.passes_over(point) { @find_bridge(id, fork) }
+  }
+}
+
+fn with_point(take points: List<Point>, point: Point) -> List<Point> {
+  at = points.partition_point(other => other.x < point.x)
+  if at == points.size or points[at].x != point.x {
+    points.insert(at, point)
+  } else if point.y < points[at].y {
+    points[at] = point
+  }
+
+  points
+}
+
+// Removes the ceilings whose x is from `first` to `last`, and returns them in order.
+pub fn Tree.remove(edit self, first: Int, last: Int) -> List<Point> {
+  var pending: List<Size> = [0], visited = List<Size>()
+  for _ in 0..@nodes.size {
+    at = pending.pop() else break
+    visited.push(at)
+    if @nodes[at] is :fork(fork) {
+      for child in fork.child_for(first)..=fork.child_for(last) { pending.push(child) }
+    }
+  }
+
+  // This goes from left to right, and comes to a fork after its children.
+  var taken = List<Point>()
+  for at in reverse visited {
+    match @nodes[at] {
+      :leaf(points) => {
+        taken.append(points.filter(point => first <= point.x <= last))
+        _ = @swap(at, :leaf(points.filter(point => not first <= point.x <= last)))
+      }
+      :fork(fork) => if @nodes[fork.children].is_empty() {
+        @lift_child(at, fork, fork.children + 1)
+      } else if @nodes[fork.children + 1].is_empty() {
+        @lift_child(at, fork, fork.children)
+      } else if first <= fork.left.x <= last or first <= fork.right.x <= last {
+        @find_bridge(at, fork)
+      }
+    }
+  }
+
+  taken
+}
+
+// Shows a view enough of the ceilings for it to pick as it would from all of them.
+pub fn Tree.show(self, edit view: View) {
+  var at = 0
+  for _ in 0..max_forks {
+    :fork(fork) = @nodes[at] else break
+    if not fork.spans(view.x) { break }
+    at = fork.child_for(view.x)
+    @show_side(if at == fork.children { at + 1 } else { fork.children }, edit view)
+  }
+
+  @show_side(at, edit view)
+}
+
+// The node is a leaf, or is all on one side of the view.
+fn Tree.show_side(self, node: Size, edit view: View) {
+  view.look_at(@leaf_under(node, fork => view.prefers_later(fork.left, fork.right)))
+}
+
+fn Tree.leaf_under(self, node: Size, goes_right: fn(Fork) -> Bool) -> [Point] {
+  var at = node
+  for _ in 0..max_forks {
+    :fork(fork) = @nodes[at] else break
+    at = if goes_right(fork) { fork.children + 1 } else { fork.children }
+  }
+
+  if @nodes[at] is :leaf(points) { points } else { [] }
+}
+
+// Takes the tangent from each child to the other in turn. After the first turn, the left end only
+// moves left. This is Newton's method, so it usually takes two or three.
+fn Tree.find_bridge(edit self, at: Size, stale: Fork) {
+  var fork = @across(stale) else return
+  while @across(fork) is some(next) {
+    decreases fork.left.x + max_coordinate
+
+    has_moved = next.left.x < fork.left.x
+    fork = next
+    if not has_moved { break }
+  }
+
+  _ = @swap(at, :fork(fork))
+}
+
+fn Tree.across(self, fork: Fork) -> Fork? {
+  var from_left = View.from(fork.left)
+  @show_side(fork.children + 1, edit from_left)
+  right = try from_left.right
+  var from_right = View.from(right)
+  @show_side(fork.children, edit from_right)
+  Fork { children: fork.children, left: try from_right.left, right }
+}
+
+fn Tree.put_leaf(edit self, at: Size, take points: List<Point>) {
+  if points.size < leaf_size {
+    _ = @swap(at, :leaf(points))
+    return
+  }
+
+  (first, last) = (points[0], points[points.size - 1])
+  split =
+    points.partition_point(point => shared_bits(point.x, first.x) > shared_bits(point.x, last.x))
+  @put_fork(at, :leaf(copy points[..split]), :leaf(copy points[split..]), first, last)
+}
+
+// `left` and `right` are any ceilings of the two children.
+fn Tree.put_fork(
+  edit self,
+  at: Size,
+  take earlier: Node,
+  take later: Node,
+  left: Point,
+  right: Point,
+) {
+  children = @unused_pairs.pop() else {
+    @nodes.grow_by(2, :leaf([]))
+    @nodes.size - 2
+  }
+
+  _ = @swap(children, earlier)
+  _ = @swap(children + 1, later)
+  @find_bridge(at, Fork { children, left, right })
+}
+
+// Puts a child in the place of its fork, whose other child is empty.
+fn Tree.lift_child(edit self, at: Size, fork: Fork, child: Size) {
+  node = @swap(child, :leaf([]))
+  _ = @swap(at, node)
+  @unused_pairs.push(fork.children)
+}
+
+fn Tree.swap(edit self, at: Size, take node: Node) -> Node {
+  @count += node.count() - @nodes[at].count()
+  replace(edit @nodes[at], node)
+}
+
+fn Node.count(self) -> Size {
+  if self is :leaf(points) { points.size } else { 0 }
+}
+
+fn Node.is_empty(self) -> Bool { self is :leaf(points) and points.is_empty() }
+
+// Whether x starts with the bits that all of the fork's ceilings do. If not, it's beyond them all.
+fn Fork.spans(self, x: Int) -> Bool { shared_bits(x, @left.x) != shared_bits(x, @right.x) }
+
+fn Fork.child_for(self, x: Int) -> Size {
+  is_right = if @spans(x) {
+    shared_bits(x, @left.x) < shared_bits(x, @right.x)
+  } else {
+    @left.x < x
+  }
+
+  if is_right { @children + 1 } else { @children }
+}
+
+fn Fork.passes_over(self, point: Point) -> Bool {
+  slope_between(@left, @right).lift(@left, point) < 0
+}
+
+fn shared_bits(a: Int, b: Int) -> Int { (a ^ b).leading_zeros() }
+
+spec fn Node.is_within(self, size: Int) -> Bool {
+  if self is :fork(fork) { fork.children + 1 < size }
+}
