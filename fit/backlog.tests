@@ -35,8 +35,14 @@ test "a backlog limits a path as all of its ceilings would" (seed: u32) {
 
   for _ in 0..20 {
     x = (rng.below(620) - 10) * 1000 + rng.below(2) * rng.below(1000)
-    expect Fence.new().with_more(taken + backlog.seen_from(x)).highest_at(x, wander)
-      == Fence.new().with_more(points).highest_at(x, wander)
+    highest = Fence.of(points).highest_at(x, wander) else i128(x + 10_000_000)
+    for y in [highest - 1, highest] {
+      point = Point { x, y: Int(y) }
+      var view = View.from(point)
+      backlog.show(edit view)
+      expect Fence.of(taken + view.points()).implies(point, wander)
+        == Fence.of(points).implies(point, wander)
+    }
   }
 }
 
@@ -54,14 +60,13 @@ test "just the ceilings that are left of x are taken" {
   expect backlog.point_count() == 500 - count
 }
 
-test "a question looks at few of the ceilings, while they come and go" {
+test "the ceilings are counted while they come and go" {
   var rng = random.new(1), backlog = Backlog.new()
   for done, point in stream(edit rng, 30_000, 1) {
     backlog.add(point, wandering(1))
     if done % 100 == 0 {
       _ = backlog.take_before(point.x - 10_000_000)
       expect backlog.point_count() == min(done, 10_000) + 1
-      expect backlog.seen_from(point.x - rng.below(10_000_000)).size < 4 * batch_size
     }
   }
 }

@@ -3,9 +3,10 @@
 
 import ./backlog { Backlog }
 import ./fence { Fence }
-import ./geometry { Coordinate, Point }
+import ./geometry { Coordinate, Point, max_coordinate }
 import ./history { Count, History, Stream }
 import ./path { Path }
+import ./view { View }
 import ./wander { Wander }
 
 pub type Message = request | reply
@@ -65,7 +66,7 @@ pub fn Corridor.add(edit self, request: Point, reply: Point, arrival: Coordinate
 
   mirrored_request = request.mirrored()
   var wander =
-    @wander.narrowed(mirrored_request, @ceilings_for(request.x).points) else return :request
+    @wander.narrowed(mirrored_request, @ceilings_in(View.from(request)).points) else return :request
   wander = wander.narrowed(reply, @mirrored_floors.points) else return :reply
   wander = wander.narrowed(reply, [mirrored_request]) else return :reply
 
@@ -94,7 +95,7 @@ pub fn Corridor.add_one_way(edit self, ceiling: Point) -> Bool {
   if @is_old(ceiling.x) { return true }
 
   @stream.add(ceiling.x)
-  if @ceilings_for(ceiling.x).implies(ceiling, @wander) { return true }
+  if @ceilings_in(View.from(ceiling)).implies(ceiling, @wander) { return true }
 
   @wander = wander
   @backlog.add(ceiling, wander, @stream.horizon())
@@ -102,13 +103,16 @@ pub fn Corridor.add_one_way(edit self, ceiling: Point) -> Bool {
   true
 }
 
-// The ceilings that matter at x.
-fn Corridor.ceilings_for(self, x: Coordinate) -> Fence {
+// The few ceilings that a view picks.
+fn Corridor.ceilings_in(self, start: View) -> Fence {
   claim every path: Path {
-    if @has(path) { path.is_under_all(result.points) }
+    if @has(path) and start.clears(path) { path.is_under_all(result.points) }
   }
 
-  @ceilings.with_more(@backlog.seen_from(x))
+  var view = copy start
+  view.look_at(@ceilings.points)
+  @backlog.show(edit view)
+  Fence.of(view.points())
 }
 
 fn Corridor.is_old(self, x: Coordinate) -> Bool {
@@ -123,28 +127,51 @@ fn Corridor.forget_old_points(edit self) {
   horizon = @history.horizon() else return
 
   // From old points, the highest path leaves at its fastest rate, and the lowest at its slowest.
-  @ceilings.forget(
-    point => horizon - point.x,
-    @wander.fastest,
-    @wander,
-    @backlog.seen_from(horizon),
-  )
-  @mirrored_floors.forget(point => horizon - point.mirrored().x, @wander.slowest, @wander)
+  @ceilings.forget(point => horizon - point.x, @wander.fastest, @wander, corner => {
+    var view = View.from(corner)
+    @backlog.show(edit view)
+    view.points()
+  })
+
+  @mirrored_floors.forget(point => horizon - point.mirrored().x, @wander.slowest, @wander, _ => [])
 }
 
 // The greatest height of any path at x, rounded up, or none if there's no limit.
 pub fn Corridor.highest_at(self, x: Coordinate) -> i128? {
   claim every path: Path {
     if @has(path) and result is some(y) { path.is_under(x, y) }
+  }
+
+  if @backlog.is_empty() { return @highest_under(@ceilings, x) }
+
+  // As in a Fence, this is Newton's method. It looks from just under the least limit so far.
+  top = View.from(Point { x, y: max_coordinate })
+  var highest = try @highest_under(@ceilings_in(top), x)
+  while Coordinate.of(highest - 1) is some(y) {
+    decreases highest + max_coordinate
+
+    lower = try @highest_under(@ceilings_in(View.from(Point { x, y })), x)
+    if lower > y { return highest }
+    highest = lower
+  }
+
+  // There's no point to look from out here, but nor can a pair of ceilings be the limit.
+  along = View.along(x, @wander.greatest_rate(), @wander.least_rate())
+  min(highest, try @highest_under(@ceilings_in(along), x))
+}
+
+fn Corridor.highest_under(self, fence: Fence, x: Coordinate) -> i128? {
+  claim every path: Path {
+    if @has(path) and path.is_under_all(fence.points) and result is some(y) { path.is_under(x, y) }
   } by {
-    prove every point in @ceilings_for(x).points { path.spot(x).clears(point) } by {
+    prove every point in fence.points { path.spot(x).clears(point) } by {
       path.clears_from(x, point)
     }
 
-    prove @ceilings_for(x).is_cleared_from(path.spot(x))
+    prove fence.is_cleared_from(path.spot(x))
   }
 
-  @ceilings_for(x).highest_at(x, @wander)
+  fence.highest_at(x, @wander)
 }
 
 // The least height of any path at x, rounded down, or none if there's no limit.
@@ -177,7 +204,7 @@ pub spec fn Corridor.has(self, path: Path) -> Bool {
 // A path that fits a message has rates at which it can pass between that and each opposite point.
 proof fn Corridor.lets_through(self, path: Path, request: Point, reply: Point) {
   require @has(path), path.is_over(request.x, request.y)
-  claim every point in @ceilings_for(request.x).points {
+  claim every point in @ceilings_in(View.from(request)).points {
     path.pace.can_pass_between(request.mirrored(), point.mirrored())
   } by {
     path.passes_between(point, request)

@@ -31,8 +31,8 @@ pub fn Fence.insert_all(edit self, points: [Point]) {
   for point in points { @insert(point) }
 }
 
-// A fence to ask about these ceilings and some more together.
-pub fn Fence.with_more(self, more: [Point]) -> Fence { Fence { points: @points + more } }
+// A fence to ask about these ceilings.
+pub fn Fence.of(take points: List<Point>) -> Fence { Fence { points } }
 
 pub fn Fence.drop_before(edit self, x: Coordinate) { @points.retain(point => point.x >= x) }
 
@@ -53,13 +53,13 @@ pub fn Fence.implies(self, ceiling: Point, wander: Wander) -> Bool {
 
 // Drops the old ceilings that put no limit on a path's height at any x that isn't old. A ceiling is
 // old if its age is over 0, and those are all on one side of the rest. The slopes are the rates at
-// which the highest path can run between the two. `more` has any other ceilings that aren't old.
+// which the highest path can run between the two. `more` gives any others that matter to one.
 pub fn Fence.forget(
   edit self,
   age: fn(Point) -> Int,
   slopes: SlopeRange,
   wander: Wander,
-  more: [Point] = [],
+  more: fn(Point) -> List<Point>,
 ) {
   claim every kept in @points { (old @points).has(kept) }
 
@@ -76,7 +76,7 @@ pub fn Fence.forget(
   // so do all the older ones.
   for corner in hull.points.into_list().sorted_by(age) {
     others = Fence { points: @points.filter(point => point != corner) }
-    if not others.with_more(more).implies(corner, wander) { return }
+    if not Fence.of(others.points + more(corner)).implies(corner, wander) { return }
     self = others
   }
 }

@@ -216,6 +216,15 @@ fn Fork.passes_over(self, point: Point) -> Bool {
 
 fn shared_bits(a: Int, b: Int) -> Int { (a ^ b).leading_zeros() }
 
+// Whether a path passes on or under every ceiling.
+pub spec fn Tree.clears(self, path: Path) -> Bool {
+  every node in @nodes { node.clears(path) }
+}
+
+spec fn Node.clears(self, path: Path) -> Bool {
+  if self is :leaf(points) { path.is_under_all(points) }
+}
+
 spec fn Node.is_within(self, size: Int) -> Bool {
   if self is :fork(fork) { fork.children + 1 < size }
 }

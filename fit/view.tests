@@ -6,7 +6,6 @@ import ./wander { Wander }
 type Small = Int where -6 <= it <= 6
 
 fn point_of(pair: (Small, Small)) -> Point { Point { x: pair.0, y: pair.1 } }
-fn fence_of(points: [Point]) -> Fence { Fence.new().with_more(points) }
 
 fn some_wander() -> Wander {
   (low, high) = each((0, none), (1, some(3)), (2, some(2)))
@@ -23,7 +22,7 @@ test "a view from a point settles what all the ceilings would" (
   (ceilings, point, wander) = (pairs.map(point_of), point_of(pair), some_wander())
   var view = View.from(point)
   view.look_at(ceilings)
-  expect fence_of(view.points()).implies(point, wander) == fence_of(ceilings).implies(point, wander)
+  expect Fence.of(view.points()).implies(point, wander) == Fence.of(ceilings).implies(point, wander)
 
   few = wander.narrowed(point.mirrored(), view.points())
   all = wander.narrowed(point.mirrored(), ceilings)
@@ -39,8 +38,8 @@ test "a view along the rates has the best ceiling on each side" (
   var view = View.along(x, wander.greatest_rate(), wander.least_rate())
   view.look_at(ceilings)
   for side in [-1, 0, 1] {
-    expect fence_of(view.points().filter(point => (point.x - x).sign() == side))
+    expect Fence.of(view.points().filter(point => (point.x - x).sign() == side))
         .highest_at(x, wander)
-      == fence_of(ceilings.filter(point => (point.x - x).sign() == side)).highest_at(x, wander)
+      == Fence.of(ceilings.filter(point => (point.x - x).sign() == side)).highest_at(x, wander)
   }
 }

@@ -8,8 +8,9 @@ import ./timing { cpu_time, is_within, passes }
 // limit.
 const period = 1_000_000_000_000
 
-// Logarithms and the processor's caches make the larger run's calls up to about twice as slow.
-const most_growth = 4
+// Logarithms and the processor's caches make the larger run's readings up to 1.5 times as slow, and
+// its conversions, which are at random times, up to 3.5 times.
+const most_growth = Costs { reading: 4, conversion: 10 }
 
 // On each of these, most readings limit a path, and so are kept until they're distant.
 type Link = steady | noisy | slowing
@@ -81,8 +82,13 @@ fn stays_quick(small: Run, large: Run) -> Bool {
   passes("{large}", () => {
     usual = small.costs()
     costs = large.costs()
-    is_within(most_growth, "{large}, a reading", usual.reading, costs.reading)
-      and is_within(most_growth, "{large}, a conversion", usual.conversion, costs.conversion)
+    is_within(most_growth.reading, "{large}, a reading", usual.reading, costs.reading)
+      and is_within(
+        most_growth.conversion,
+        "{large}, a conversion",
+        usual.conversion,
+        costs.conversion,
+      )
   })
 }
 
