@@ -83,7 +83,37 @@ fn in_any_order() -> Bool {
     and is_within(10, "60,000 shuffled readings", times[0], times[2])
 }
 
+// The crystal ages by 1 ppm in two months, so every reading is a corner of the hull.
+fn aging_reading(round: Int) -> OneWay {
+  remote_sent = round * 1000 * period
+  OneWay { remote_sent, local_received: remote_sent + millisecond + round.pow(2) }
+}
+
+fn the_crystal_ages() -> Bool {
+  var estimator = polled_once(1)
+  times = List.filled_by(5, part => {
+    time_to_add(edit estimator, 10_000 * part + 1, 10_000 * (part + 1), aging_reading)
+  })
+
+  _ = estimator.add(Exchange {
+    local_sent: 5_000_102_100_100_001,
+    remote_received: 5_000_100_000_000_000,
+    remote_sent: 5_000_100_000_000_000,
+    local_received: 5_000_102_501_100_001,
+  })
+
+  // If the time grew in proportion to the epoch, the last part would take nine times the first.
+  is_within(3, "the last 10,000 readings of an aging crystal", times[0], times[4])
+    and estimator.epoch == 0
+    and estimator.drift_ppb() == span(-4401, 5029)
+}
+
 fn main() -> u8 {
-  results = [passes("some grow distant", some_grow_distant), passes("in any order", in_any_order)]
+  results = [
+    passes("some grow distant", some_grow_distant),
+    passes("in any order", in_any_order),
+    passes("the crystal ages", the_crystal_ages),
+  ]
+
   if results.has(false) { 1 } else { 0 }
 }
