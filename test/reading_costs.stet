@@ -12,8 +12,9 @@ const period = 1_000_000_000_000
 // its conversions, which are at random times, up to 3.5 times.
 const most_growth = Costs { reading: 4, conversion: 10 }
 
-// On each of these, most readings limit a path, and so are kept until they're distant.
-type Link = steady | noisy | slowing
+// On each of these, most readings limit a path, and so are kept until they're distant. If the local
+// clock is speeding up, they're all corners of the hull, and so are kept after that too.
+type Link = steady | noisy | slowing | speeding
 
 type Order = in_order | reversed | interleaved | shuffled
 
@@ -27,6 +28,7 @@ fn Run.delay(self, round: Int, edit rng: random.Rng) -> Int {
     :steady => 0
     :noisy => rng.below(period / 100_000)
     :slowing => @readings.pow(2) - round.pow(2)
+    :speeding => round.pow(2)
   }
 }
 
@@ -99,10 +101,14 @@ fn main() -> u8 {
     short = Run { link, readings: 15_000, history: 10 }
     results.push(stays_quick(short, Run { link, readings: 1_200_000, history: 800 }))
 
-    // None does.
     for order in Order.all {
+      // None does.
       small = Run { link, order, readings: 1500, history: 64 }
       results.push(stays_quick(small, Run { ..small, readings: 48_000 }))
+
+      // Most or all do.
+      brief = Run { link, order, readings: 5000, history: 1 }
+      results.push(stays_quick(brief, Run { ..brief, readings: 160_000 }))
     }
   }
 
