@@ -15,7 +15,7 @@ These hold for any mix of exchanges and one-way messages. What they say of an ex
 5. Only points that limit the possible paths are kept, except that with a wander limit, any point may be kept until it's old.
 6. No timestamp that a peer sends can crash my program or overflow a comparison, whatever the options, and an exchange that's refused changes nothing.
 7. If no exchange was old when I added it, the history changes no outcome, drift or answer about a time that isn't old. With a wander limit of 0, it changes nothing at all.
-8. On randomly delayed exchanges, neither memory nor the time for a call grows in proportion to the epoch's length.
+8. On randomly delayed exchanges, neither memory nor the time for a call grows in proportion to the epoch's length, however seldom I poll. The one exception is that the corners of the distant one-way messages' hull may keep growing in number, as they do if a crystal ages.
 9. If I add no one-way message, I pay nothing for them in answers, points or speed.
 
 ## Other rules

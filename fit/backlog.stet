@@ -4,7 +4,7 @@
 
 import ./fence { Fence }
 import ./geometry { Coordinate, Point, max_coordinate }
-import ./hull { Hull }
+import ./outline { Outline }
 import ./path { Path }
 import ./tree { Tree }
 import ./view { View }
@@ -13,9 +13,11 @@ import ./wander { Wander }
 // New ceilings are gathered until there are this many, and then sifted together.
 const batch_size = 64
 
-pub type Backlog { loose: Fence, sifted: Tree }
+pub type Backlog { loose: Fence, sifted: Tree, distant: Outline }
 
-pub fn Backlog.new() -> Backlog { Backlog { loose: Fence.new(), sifted: Tree.new() } }
+pub fn Backlog.new() -> Backlog {
+  Backlog { loose: Fence.new(), sifted: Tree.new(), distant: Outline.new() }
+}
 
 // The ceilings that are left of the horizon are distant. Sooner or later only their hull is kept,
 // so they may limit a path less at distant times, but no less at any other.
@@ -32,8 +34,7 @@ pub fn Backlog.add(edit self, point: Point, wander: Wander, horizon: Coordinate?
   if @loose.points.size < batch_size / 2 { return }
   for sifted in @loose.points { @sifted.insert(sifted) }
   @loose = Fence.new()
-
-  for corner in hull_of(@take_before(horizon else return)) { @sifted.insert(corner) }
+  if horizon is some(x) { @distant.add_all(@sifted.remove(-max_coordinate, x - 1)) }
 }
 
 // Removes the ceilings that are left of x, and returns them.
@@ -42,7 +43,9 @@ pub fn Backlog.take_before(edit self, x: Coordinate) -> List<Point> {
     if (old self).clears(path) { @clears(path) and path.is_under_all(result) }
   }
 
-  taken = @sifted.remove(-max_coordinate, x - 1) + @loose.points.filter(point => point.x < x)
+  taken = @distant.remove(-max_coordinate, x - 1)
+    + @sifted.remove(-max_coordinate, x - 1)
+    + @loose.points.filter(point => point.x < x)
   @loose.drop_before(x)
   taken
 }
@@ -54,23 +57,19 @@ pub fn Backlog.show(self, edit view: View) {
 
   view.look_at(@loose.points)
   @sifted.show(edit view)
+  @distant.corners.show(edit view)
 }
 
-pub fn Backlog.is_empty(self) -> Bool { @loose.points.is_empty() and @sifted.count == 0 }
+pub fn Backlog.is_empty(self) -> Bool {
+  @loose.points.is_empty() and @sifted.count == 0 and @distant.corners.count == 0
+}
 
 pub fn Backlog.point_count(self) -> Size {
-  Size.of(i128(@loose.points.size) + @sifted.count) else panic("the points are all in memory")
-}
-
-fn hull_of(points: [Point]) -> List<Point> {
-  claim every kept in result { points.has(kept) }
-
-  var hull = Hull.new()
-  for point in points { hull.insert(point) }
-  points.filter(point => hull.has(point))
+  Size.of(i128(@loose.points.size) + @sifted.count + @distant.corners.count)
+    else panic("the points are all in memory")
 }
 
 // Whether a path passes on or under every ceiling.
 pub spec fn Backlog.clears(self, path: Path) -> Bool {
-  path.is_under_all(@loose.points) and @sifted.clears(path)
+  path.is_under_all(@loose.points) and @sifted.clears(path) and @distant.corners.clears(path)
 }
