@@ -108,11 +108,26 @@ fn the_crystal_ages() -> Bool {
     and estimator.drift_ppb() == span(-4401, 5029)
 }
 
+// The last poll makes every reading old.
+fn polling_resumes() -> Bool {
+  var estimator = polled_once(250)
+  readings = time_to_add(edit estimator, 1, 200_000, reading)
+  polls = cpu_time(() => {
+    for round in 1..=250 { _ = estimator.add(poll((200_000 + 10 * round) * period)) }
+  })
+
+  is_within(1, "250 polls after 200,000 readings", readings, polls)
+    and estimator.epoch == 0
+    and estimator.to_local(20_260_000_000_000) == span(20_259_998_949_012, 20_260_001_050_988)
+    and estimator.drift_ppb() == span(-5099, 5099)
+}
+
 fn main() -> u8 {
   results = [
     passes("some grow distant", some_grow_distant),
     passes("in any order", in_any_order),
     passes("the crystal ages", the_crystal_ages),
+    passes("polling resumes", polling_resumes),
   ]
 
   if results.has(false) { 1 } else { 0 }
