@@ -10,7 +10,7 @@ const period = 1_000_000_000_000
 
 // Logarithms and the processor's caches make the larger run's readings up to 1.5 times as slow, and
 // its conversions, which are at random times, up to 3.5 times.
-const most_growth = Costs { reading: 4, conversion: 10 }
+const most = Costs { polls: 4, reading: 4, conversion: 10 }
 
 // On each of these, most readings limit a path, and so are kept until they're distant. If the local
 // clock is speeding up, they're all corners of the hull, and so are kept after that too.
@@ -18,10 +18,18 @@ type Link = steady | noisy | slowing | speeding
 
 type Order = in_order | reversed | interleaved | shuffled
 
-data Run { link: Link, order: Order = :in_order, readings: Int, history: Int }
+// Polling may resume before the last fifth of the readings, for long enough to make the rest old.
+// Slow polls leave a use for all the corners of those, and quick ones for none.
+type Polls = once | resume_slow | resume_quick
 
-// The mean times, for the last fifth of the readings and for a conversion after them.
-data Costs { reading: Int, conversion: Int }
+data Run { link: Link, order: Order = :in_order, polls: Polls = :once, readings: Int, history: Int }
+
+// The mean times for one of the last fifth of the readings, and for a conversion after them. The
+// time for the polls is shared among all the readings.
+data Costs { polls: Int, reading: Int, conversion: Int }
+
+// Every message takes at least this long, apart from quick polls.
+const latency = 100 * period
 
 fn Run.delay(self, round: Int, edit rng: random.Rng) -> Int {
   match @link {
@@ -44,12 +52,24 @@ fn Run.rounds(self, edit rng: random.Rng) -> List<Int> {
   rounds
 }
 
-fn poll(remote: Int) -> Exchange {
+fn poll(remote: Int, delay_out: Int, delay_back: Int) -> Exchange {
   Exchange {
-    local_sent: remote,
+    local_sent: remote - delay_out,
     remote_received: remote,
     remote_sent: remote,
-    local_received: remote,
+    local_received: remote + delay_back,
+  }
+}
+
+fn Run.resume_polling(self, edit estimator: Estimator, last: OneWay) {
+  (delay_out, delay_back) = match @polls {
+    :once => return
+    :resume_slow => (latency, last.local_received - last.remote_sent + period / 100_000)
+    :resume_quick => (0, 0)
+  }
+
+  for after in 1..=@history {
+    _ = estimator.add(poll(last.remote_sent + after, delay_out, delay_back))
   }
 }
 
@@ -57,15 +77,16 @@ fn Run.costs(self) -> Costs {
   var rng = random.new(1)
   messages = @rounds(edit rng).map(round => OneWay {
     remote_sent: round * period,
-    local_received: round * period + @delay(round, edit rng),
+    local_received: round * period + latency + @delay(round, edit rng),
   })
 
   options = Options { max_drift_ppm: 200, max_wander_ppb: 5000, history: @history }
   var estimator = Estimator.new(options)
-  _ = estimator.add(poll(-@readings * period))
+  _ = estimator.add(poll(-@readings * period, latency, latency))
 
   timed = @readings / 5
   for message in messages[..@readings - timed] { _ = estimator.add_one_way(message) }
+  polling = cpu_time(() => @resume_polling(edit estimator, messages[@readings - timed - 1]))
   adding = cpu_time(() => {
     for message in messages.last_items(timed) { _ = estimator.add_one_way(message) }
   })
@@ -77,20 +98,16 @@ fn Run.costs(self) -> Costs {
   })
 
   if estimator.epoch > 0 { panic("no delay is negative") }
-  Costs { reading: adding / timed, conversion: converting / 1000 }
+  Costs { polls: polling / @readings, reading: adding / timed, conversion: converting / 1000 }
 }
 
 fn stays_quick(small: Run, large: Run) -> Bool {
   passes("{large}", () => {
     usual = small.costs()
     costs = large.costs()
-    is_within(most_growth.reading, "{large}, a reading", usual.reading, costs.reading)
-      and is_within(
-        most_growth.conversion,
-        "{large}, a conversion",
-        usual.conversion,
-        costs.conversion,
-      )
+    (small.polls == :once or is_within(most.polls, "{large}, polls", usual.polls, costs.polls))
+      and is_within(most.reading, "{large}, a reading", usual.reading, costs.reading)
+      and is_within(most.conversion, "{large}, a conversion", usual.conversion, costs.conversion)
   })
 }
 
@@ -109,6 +126,11 @@ fn main() -> u8 {
       // Most or all do.
       brief = Run { link, order, readings: 5000, history: 1 }
       results.push(stays_quick(brief, Run { ..brief, readings: 160_000 }))
+    }
+
+    for polls in [Polls.resume_slow, :resume_quick] {
+      few = Run { link, polls, readings: 1500, history: 64 }
+      results.push(stays_quick(few, Run { ..few, readings: 48_000 }))
     }
   }
 
