@@ -43,11 +43,9 @@ pub fn Backlog.take_before(edit self, x: Coordinate) -> List<Point> {
     if (old self).clears(path) { @clears(path) and path.is_under_all(result) }
   }
 
-  taken = @distant.remove(-max_coordinate, x - 1)
+  @distant.remove(-max_coordinate, x - 1)
     + @sifted.remove(-max_coordinate, x - 1)
-    + @loose.points.filter(point => point.x < x)
-  @loose.drop_before(x)
-  taken
+    + @loose.take_before(x)
 }
 
 pub fn Backlog.show(self, edit view: View) {

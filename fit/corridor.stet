@@ -5,6 +5,7 @@ import ./backlog { Backlog }
 import ./fence { Fence }
 import ./geometry { Coordinate, Point, max_coordinate }
 import ./history { Count, History, Stream }
+import ./outline { Outline }
 import ./path { Path }
 import ./view { View }
 import ./wander { Wander }
@@ -19,8 +20,10 @@ pub type Corridor {
   mirrored_floors: Fence,
   history: History,
 
-  // The ceilings of one-way messages wait here, and join the others once they're old.
+  // The ceilings of one-way messages wait in the backlog until they're old. They can leave too many
+  // corners for a Fence, so those go in the outline, and then the old replies do too.
   backlog: Backlog,
+  old_ceilings: Outline,
   stream: Stream,
 }
 
@@ -35,6 +38,7 @@ pub fn Corridor.new(wander: Wander, history: Count) -> Corridor {
     mirrored_floors: Fence.new(),
     history: History.new(history),
     backlog: Backlog.new(),
+    old_ceilings: Outline.new(),
     stream: Stream.new(history),
   }
 }
@@ -77,7 +81,7 @@ pub fn Corridor.add(edit self, request: Point, reply: Point, arrival: Coordinate
   @mirrored_floors.insert(mirrored_request)
   @ceilings.insert(reply)
   @history.add(arrival)
-  if @history.horizon() is some(horizon) { @ceilings.insert_all(@backlog.take_before(horizon)) }
+  if @history.horizon() is some(horizon) { @old_ceilings.add_all(@backlog.take_before(horizon)) }
   @forget_old_points()
   none
 }
@@ -112,7 +116,13 @@ fn Corridor.ceilings_in(self, start: View) -> Fence {
   var view = copy start
   view.look_at(@ceilings.points)
   @backlog.show(edit view)
+  @old_ceilings.corners.show(edit view)
   Fence.of(view.points())
+}
+
+// If so, every ceiling is in the fence, which is quicker by itself.
+fn Corridor.has_only_replies(self) -> Bool {
+  @backlog.is_empty() and @old_ceilings.corners.count == 0
 }
 
 fn Corridor.is_old(self, x: Coordinate) -> Bool {
@@ -127,13 +137,18 @@ fn Corridor.forget_old_points(edit self) {
   horizon = @history.horizon() else return
 
   // From old points, the highest path leaves at its fastest rate, and the lowest at its slowest.
-  @ceilings.forget(point => horizon - point.x, @wander.fastest, @wander, corner => {
-    var view = View.from(corner)
-    @backlog.show(edit view)
-    view.points()
-  })
-
-  @mirrored_floors.forget(point => horizon - point.mirrored().x, @wander.slowest, @wander, _ => [])
+  @mirrored_floors.forget(point => horizon - point.mirrored().x, @wander.slowest, @wander)
+  if @has_only_replies() {
+    @ceilings.forget(point => horizon - point.x, @wander.fastest, @wander)
+  } else {
+    @old_ceilings.add_all(@ceilings.take_before(horizon))
+    @old_ceilings.forget(@wander, corner => {
+      var view = View.from(corner)
+      view.look_at(@ceilings.points)
+      @backlog.show(edit view)
+      view.right
+    })
+  }
 }
 
 // The greatest height of any path at x, rounded up, or none if there's no limit.
@@ -142,7 +157,7 @@ pub fn Corridor.highest_at(self, x: Coordinate) -> i128? {
     if @has(path) and result is some(y) { path.is_under(x, y) }
   }
 
-  if @backlog.is_empty() { return @highest_under(@ceilings, x) }
+  if @has_only_replies() { return @highest_under(@ceilings, x) }
 
   // As in a Fence, this is Newton's method. It looks from just under the least limit so far.
   top = View.from(Point { x, y: max_coordinate })
@@ -190,7 +205,10 @@ pub fn Corridor.lowest_at(self, x: Coordinate) -> i128? {
 }
 
 pub fn Corridor.point_count(self) -> Int {
-  @ceilings.points.size + @mirrored_floors.points.size + @backlog.point_count()
+  @ceilings.points.size
+    + @mirrored_floors.points.size
+    + @backlog.point_count()
+    + @old_ceilings.corners.count
 }
 
 pub spec fn Corridor.has(self, path: Path) -> Bool {
@@ -198,6 +216,7 @@ pub spec fn Corridor.has(self, path: Path) -> Bool {
     and @wander.allows(path.pace)
     and path.is_under_all(@ceilings.points)
     and @backlog.clears(path)
+    and @old_ceilings.corners.clears(path)
     and every point in @mirrored_floors.points { path.is_over(-point.x, -point.y) }
 }
 

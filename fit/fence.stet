@@ -25,16 +25,15 @@ pub fn Fence.insert(edit self, point: Point) {
   }
 }
 
-pub fn Fence.insert_all(edit self, points: [Point]) {
-  claim every kept in @points { points.has(kept) or (old @points).has(kept) }
-
-  for point in points { @insert(point) }
-}
-
 // A fence to ask about these ceilings.
 pub fn Fence.of(take points: List<Point>) -> Fence { Fence { points } }
 
-pub fn Fence.drop_before(edit self, x: Coordinate) { @points.retain(point => point.x >= x) }
+// Removes the ceilings that are left of x, and returns them.
+pub fn Fence.take_before(edit self, x: Coordinate) -> List<Point> {
+  taken = @points.filter(point => point.x < x)
+  @points.retain(point => point.x >= x)
+  taken
+}
 
 // Drops each ceiling that the others keep every path under.
 pub fn Fence.sift(edit self, wander: Wander) {
@@ -53,14 +52,8 @@ pub fn Fence.implies(self, ceiling: Point, wander: Wander) -> Bool {
 
 // Drops the old ceilings that put no limit on a path's height at any x that isn't old. A ceiling is
 // old if its age is over 0, and those are all on one side of the rest. The slopes are the rates at
-// which the highest path can run between the two. `more` gives any others that matter to one.
-pub fn Fence.forget(
-  edit self,
-  age: fn(Point) -> Int,
-  slopes: SlopeRange,
-  wander: Wander,
-  more: fn(Point) -> List<Point>,
-) {
+// which the highest path can run between the two.
+pub fn Fence.forget(edit self, age: fn(Point) -> Int, slopes: SlopeRange, wander: Wander) {
   claim every kept in @points { (old @points).has(kept) }
 
   // From one side, ceilings limit a path just as they do a line with that rate.
@@ -76,7 +69,7 @@ pub fn Fence.forget(
   // so do all the older ones.
   for corner in hull.points.into_list().sorted_by(age) {
     others = Fence { points: @points.filter(point => point != corner) }
-    if not Fence.of(others.points + more(corner)).implies(corner, wander) { return }
+    if not others.implies(corner, wander) { return }
     self = others
   }
 }

@@ -80,7 +80,7 @@ test "sifting drops just the ceilings that limit no path" {
 // The ceilings that are kept once those left of 35 are old.
 fn after_forgetting(pairs: [(Int, Int)], wander: Wander) -> List<(Int, Int)> {
   var fence = fence_of(pairs)
-  fence.forget(point => 35 - point.x, wander.fastest, wander, _ => [])
+  fence.forget(point => 35 - point.x, wander.fastest, wander)
   fence.pairs()
 }
 

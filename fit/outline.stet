@@ -2,11 +2,14 @@
 // An aging crystal adds corners without end, so unlike a Hull, this takes one anywhere in
 // logarithmic time.
 
-import ./geometry { Point, slope_between }
+import ./fence { Fence }
+import ./geometry { Point, max_coordinate, slope_between }
 import ./hull { Hull }
 import ./path { Path }
+import ./ratio { Ratio }
 import ./tree { Tree }
 import ./view { View }
+import ./wander { Wander }
 
 pub type Outline { pub readonly corners: Tree }
 
@@ -44,6 +47,29 @@ fn Outline.add(edit self, point: Point) {
   last = if view.right is some(right) { right.x - 1 } else { point.x }
   _ = @corners.remove(first, last)
   @corners.insert(point)
+}
+
+// As in Fence.forget, drops the corners that put no limit on a path's height at any x that isn't
+// old. They all have to be old. `newer` gives a corner's tangent among the ceilings that aren't.
+pub fn Outline.forget(edit self, wander: Wander, newer: fn(Point) -> Point?) {
+  claim every path: Path {
+    if (old @corners).clears(path) { @corners.clears(path) }
+  }
+
+  // The highest path leaves at its fastest rate, which is at least this.
+  rate = Ratio.of(wander.fastest.low)
+  var along = View.along(max_coordinate, rate, rate)
+  @corners.show(edit along)
+  if along.left is some(first) { _ = @corners.remove(-max_coordinate, first.x - 1) }
+
+  // If the ceilings on either side keep every path under a corner, they do for all the newer ones.
+  useless = @corners.first_corner_where(corner => {
+    var view = View.from(corner)
+    @corners.show(edit view)
+    Fence.of([view.left, newer(corner)].filter_map(point => point)).implies(corner, wander)
+  })
+
+  if useless is some(corner) { _ = @corners.remove(corner.x, max_coordinate) }
 }
 
 // Removes the corners whose x is from `first` to `last`, and returns them in order.

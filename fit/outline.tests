@@ -1,4 +1,5 @@
 import random
+import ./geometry { Slope, SlopeRange }
 
 // The ceilings are over a bowl, and a few dip far enough into it to hide many corners.
 test "an outline has just the corners of the hull" (seed: u32) {
@@ -18,4 +19,27 @@ test "an outline has just the corners of the hull" (seed: u32) {
   }
 
   expect outline.remove(-300, 300) == hull.points.into_list()
+}
+
+test "an outline forgets the same old corners as a fence does" (seed: u32) {
+  var rng = random.new(seed)
+  low = rng.below(300)
+  high = [none, some(low + rng.below(300))][rng.below(2)]
+  wander = Wander.new(1_000_000_000 + (1_000_000_000 >> rng.below(8)), SlopeRange {
+    low: Slope { rise: low, run: 1 },
+    high: high.map(rise => Slope { rise, run: 1 }),
+  })
+
+  older = List.filled_by(200, x => Point { x, y: x * x + rng.below(2) })
+  newer = List.filled_by(rng.below(4), i => Point { x: 200 + 9 * i, y: 50_000 - rng.below(40_000) })
+  var fence = Fence.of(older + newer), outline = Outline.new()
+  fence.forget(point => 200 - point.x, wander.fastest, wander)
+  outline.add_all(older)
+  outline.forget(wander, corner => {
+    var view = View.from(corner)
+    view.look_at(newer)
+    view.right
+  })
+
+  expect outline.remove(0, 200) == fence.take_before(200)
 }

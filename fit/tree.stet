@@ -109,6 +109,13 @@ pub fn Tree.show(self, edit view: View) {
   @show_side(at, edit view)
 }
 
+// A binary search, for a tree whose ceilings are all corners of its hull, so that each bridge joins
+// two neighbors. The test has to hold of every ceiling after one that it holds of.
+pub fn Tree.first_corner_where(self, holds: fn(Point) -> Bool) -> Point? {
+  points = @leaf_under(0, fork => not holds(fork.left))
+  points.get(points.partition_point(point => not holds(point)))
+}
+
 // The node is a leaf, or is all on one side of the view.
 fn Tree.show_side(self, node: Size, edit view: View) {
   view.look_at(@leaf_under(node, fork => view.prefers_later(fork.left, fork.right)))
