@@ -535,7 +535,7 @@ fn Fit.highest_at(self, x: Coordinate) -> i128? {
   claim never panics
   claim if self is :lines(region) { result == region.highest_at(x) }
   claim if self is :paths(corridor) { result == corridor.highest_at(x) }
-  claim if result is some(y) { y.abs() <= max_height }
+  claim if result is some(y) { -max_height <= y <= max_height }
 
   match self {
     :lines(region) => region.highest_at(x)

@@ -59,12 +59,11 @@ pub fn Backlog.show(self, edit view: View) {
 }
 
 pub fn Backlog.is_empty(self) -> Bool {
-  @loose.points.is_empty() and @sifted.count == 0 and @distant.corners.count == 0
+  @loose.points.is_empty() and @sifted.is_empty() and @distant.corners.is_empty()
 }
 
-pub fn Backlog.point_count(self) -> Size {
-  Size.of(i128(@loose.points.size) + @sifted.count + @distant.corners.count)
-    else panic("the points are all in memory")
+pub fn Backlog.point_count(self) -> Int {
+  @loose.points.size + @sifted.point_count() + @distant.corners.point_count()
 }
 
 // Whether a path passes on or under every ceiling.

@@ -2,7 +2,7 @@
 // x is old or distant, it may let more paths through, since it drops points that only matter there.
 
 import ./backlog { Backlog }
-import ./fence { Fence }
+import ./fence { Fence, max_height }
 import ./geometry { Coordinate, Point, max_coordinate }
 import ./history { Count, History, Stream }
 import ./outline { Outline }
@@ -122,7 +122,7 @@ fn Corridor.ceilings_in(self, start: View) -> Fence {
 
 // If so, every ceiling is in the fence, which is quicker by itself.
 fn Corridor.has_only_replies(self) -> Bool {
-  @backlog.is_empty() and @old_ceilings.corners.count == 0
+  @backlog.is_empty() and @old_ceilings.corners.is_empty()
 }
 
 fn Corridor.is_old(self, x: Coordinate) -> Bool {
@@ -153,9 +153,13 @@ fn Corridor.forget_old_points(edit self) {
 
 // The greatest height of any path at x, rounded up, or none if there's no limit.
 pub fn Corridor.highest_at(self, x: Coordinate) -> i128? {
+  claim never panics
+  claim terminates
   claim every path: Path {
     if @has(path) and result is some(y) { path.is_under(x, y) }
   }
+
+  claim if result is some(y) { -max_height <= y <= max_height }
 
   if @has_only_replies() { return @highest_under(@ceilings, x) }
 
@@ -163,6 +167,11 @@ pub fn Corridor.highest_at(self, x: Coordinate) -> i128? {
   top = View.from(Point { x, y: max_coordinate })
   var highest = try @highest_under(@ceilings_in(top), x)
   while Coordinate.of(highest - 1) is some(y) {
+    invariant -max_height <= highest <= max_height
+    invariant every path: Path {
+      if @has(path) { path.is_under(x, highest) }
+    }
+
     decreases highest + max_coordinate
 
     lower = try @highest_under(@ceilings_in(View.from(Point { x, y })), x)
@@ -186,6 +195,8 @@ fn Corridor.highest_under(self, fence: Fence, x: Coordinate) -> i128? {
     prove fence.is_cleared_from(path.spot(x))
   }
 
+  claim if result is some(y) { -max_height <= y <= max_height }
+
   fence.highest_at(x, @wander)
 }
 
@@ -208,7 +219,7 @@ pub fn Corridor.point_count(self) -> Int {
   @ceilings.points.size
     + @mirrored_floors.points.size
     + @backlog.point_count()
-    + @old_ceilings.corners.count
+    + @old_ceilings.corners.point_count()
 }
 
 pub spec fn Corridor.has(self, path: Path) -> Bool {

@@ -15,7 +15,7 @@ test "an outline has just the corners of the hull" (seed: u32) {
 
     outline.add_all(points)
     for point in points { hull.insert(point) }
-    expect outline.corners.count == hull.points.size
+    expect outline.corners.point_count() == hull.points.size
   }
 
   expect outline.remove(-300, 300) == hull.points.into_list()

@@ -22,17 +22,27 @@ type Node = leaf(List<Point>) | fork(Fork)
 
 // The root is the first node, and is the only leaf in use that can be empty. The nodes are in a
 // list since recursion could run out of stack, which callers are promised won't happen.
-pub type Tree { nodes: List<Node>, unused_pairs: List<Size>, pub readonly count: Int }
+pub type Tree { nodes: List<Node>, unused_pairs: List<Size>, count: i128 }
   claim @nodes.size > 0 and @count == @nodes.sum(node => node.count())
   claim every node in @nodes { node.is_within(@nodes.size) }
   claim every pair in @unused_pairs { pair + 1 < @nodes.size }
 
 pub fn Tree.new() -> Tree { Tree { nodes: [:leaf([])], unused_pairs: [], count: 0 } }
 
+pub fn Tree.is_empty(self) -> Bool { @count == 0 }
+
+pub fn Tree.point_count(self) -> Size { Size.of(@count) else panic("the points are all in memory") }
+
 // Adds a ceiling. Of two with the same x, only the lower is kept.
 pub fn Tree.insert(edit self, point: Point) {
+  claim every path: Path {
+    if (old self).clears(path) and path.is_under(point.x, point.y) { @clears(path) }
+  }
+
   var at = 0, above = List<Size>()
   for _ in 0..max_forks {
+    invariant 0 <= at < @nodes.size and every id in above { id < @nodes.size }
+
     :fork(fork) = @nodes[at] else break
     if not fork.spans(point.x) { break }
     above.push(at)
@@ -42,18 +52,24 @@ pub fn Tree.insert(edit self, point: Point) {
   match @swap(at, :leaf([])) {
     :leaf(points) => @put_leaf(at, with_point(points, point))
     :fork(fork) => if point.x < fork.left.x {
-      @put_fork(at, :leaf([point]), :fork(fork), point, fork.left)
+      @put_fork(at, :leaf([point]), :fork(fork), point)
     } else {
-      @put_fork(at, :fork(fork), :leaf([point]), fork.left, point)
+      @put_fork(at, :fork(fork), :leaf([point]), fork.left)
     }
   }
 
   for id in reverse above {
-    if @nodes[id] is :fork(fork) and fork.passes_over(point) { @find_bridge(id, fork) }
+    invariant every other in above { other < @nodes.size }
+
+    if @nodes[id] is :fork(fork) and fork.passes_over(point) {
+      @find_bridge(id, fork.children, fork.left)
+    }
   }
 }
 
 fn with_point(take points: List<Point>, point: Point) -> List<Point> {
+  claim every kept in result { kept == point or (old points).has(kept) }
+
   at = points.partition_point(other => other.x < point.x)
   if at == points.size or points[at].x != point.x {
     points.insert(at, point)
@@ -66,18 +82,31 @@ fn with_point(take points: List<Point>, point: Point) -> List<Point> {
 
 // Removes the ceilings whose x is from `first` to `last`, and returns them in order.
 pub fn Tree.remove(edit self, first: Int, last: Int) -> List<Point> {
+  claim every path: Path {
+    if (old self).clears(path) { @clears(path) and path.is_under_all(result) }
+  }
+
   var pending: List<Size> = [0], visited = List<Size>()
   for _ in 0..@nodes.size {
+    invariant (every id in pending { id < @nodes.size })
+      and every id in visited { id < @nodes.size }
+
     at = pending.pop() else break
     visited.push(at)
     if @nodes[at] is :fork(fork) {
-      for child in fork.child_for(first)..=fork.child_for(last) { pending.push(child) }
+      if fork.child_for(first) == fork.children { pending.push(fork.children) }
+      if fork.child_for(last) > fork.children { pending.push(fork.children + 1) }
     }
   }
 
   // This goes from left to right, and comes to a fork after its children.
   var taken = List<Point>()
   for at in reverse visited {
+    invariant every id in visited { id < @nodes.size }
+    invariant every path: Path {
+      if (old self).clears(path) { @clears(path) and path.is_under_all(taken) }
+    }
+
     match @nodes[at] {
       :leaf(points) => {
         taken.append(points.filter(point => first <= point.x <= last))
@@ -88,7 +117,7 @@ pub fn Tree.remove(edit self, first: Int, last: Int) -> List<Point> {
       } else if @nodes[fork.children + 1].is_empty() {
         @lift_child(at, fork, fork.children)
       } else if first <= fork.left.x <= last or first <= fork.right.x <= last {
-        @find_bridge(at, fork)
+        @find_bridge(at, fork.children, fork.left)
       }
     }
   }
@@ -98,6 +127,10 @@ pub fn Tree.remove(edit self, first: Int, last: Int) -> List<Point> {
 
 // Shows a view enough of the ceilings for it to pick as it would from all of them.
 pub fn Tree.show(self, edit view: View) {
+  claim every path: Path {
+    if @clears(path) and (old view).clears(path) { view.clears(path) }
+  }
+
   var at = 0
   for _ in 0..max_forks {
     :fork(fork) = @nodes[at] else break
@@ -118,10 +151,20 @@ pub fn Tree.first_corner_where(self, holds: fn(Point) -> Bool) -> Point? {
 
 // The node is a leaf, or is all on one side of the view.
 fn Tree.show_side(self, node: Size, edit view: View) {
+  proved require node < @nodes.size
+  claim every path: Path {
+    if @clears(path) and (old view).clears(path) { view.clears(path) }
+  }
+
   view.look_at(@leaf_under(node, fork => view.prefers_later(fork.left, fork.right)))
 }
 
 fn Tree.leaf_under(self, node: Size, goes_right: fn(Fork) -> Bool) -> [Point] {
+  proved require node < @nodes.size
+  claim every path: Path {
+    if @clears(path) { path.is_under_all(result) }
+  }
+
   var at = node
   for _ in 0..max_forks {
     :fork(fork) = @nodes[at] else break
@@ -131,11 +174,18 @@ fn Tree.leaf_under(self, node: Size, goes_right: fn(Fork) -> Bool) -> [Point] {
   if @nodes[at] is :leaf(points) { points } else { [] }
 }
 
-// Takes the tangent from each child to the other in turn. After the first turn, the left end only
-// moves left. This is Newton's method, so it usually takes two or three.
-fn Tree.find_bridge(edit self, at: Size, stale: Fork) {
-  var fork = @across(stale) else return
-  while @across(fork) is some(next) {
+// Makes a node the fork of two children. From any start on the left one's side, it takes the
+// tangent from each child to the other in turn. After the first turn, the left end only moves left.
+// This is Newton's method, so it usually takes two or three.
+fn Tree.find_bridge(edit self, at: Size, children: Size, start: Point) {
+  proved require at < @nodes.size, children + 1 < @nodes.size
+  claim @nodes.size == old @nodes.size
+  claim every path: Path {
+    if (old self).clears(path) { @clears(path) }
+  }
+
+  var fork = @across(children, start) else return
+  while @across(children, fork.left) is some(next) {
     decreases fork.left.x + max_coordinate
 
     has_moved = next.left.x < fork.left.x
@@ -146,16 +196,25 @@ fn Tree.find_bridge(edit self, at: Size, stale: Fork) {
   _ = @swap(at, :fork(fork))
 }
 
-fn Tree.across(self, fork: Fork) -> Fork? {
-  var from_left = View.from(fork.left)
-  @show_side(fork.children + 1, edit from_left)
+fn Tree.across(self, children: Size, start: Point) -> Fork? {
+  proved require children + 1 < @nodes.size
+  claim if result is some(fork) { fork.children == children }
+
+  var from_left = View.from(start)
+  @show_side(children + 1, edit from_left)
   right = try from_left.right
   var from_right = View.from(right)
-  @show_side(fork.children, edit from_right)
-  Fork { children: fork.children, left: try from_right.left, right }
+  @show_side(children, edit from_right)
+  Fork { children, left: try from_right.left, right }
 }
 
 fn Tree.put_leaf(edit self, at: Size, take points: List<Point>) {
+  proved require at < @nodes.size
+  claim @nodes.size >= old @nodes.size
+  claim every path: Path {
+    if (old self).clears(path) and path.is_under_all(old points) { @clears(path) }
+  }
+
   if points.size < leaf_size {
     _ = @swap(at, :leaf(points))
     return
@@ -164,18 +223,19 @@ fn Tree.put_leaf(edit self, at: Size, take points: List<Point>) {
   (first, last) = (points[0], points[points.size - 1])
   split =
     points.partition_point(point => shared_bits(point.x, first.x) > shared_bits(point.x, last.x))
-  @put_fork(at, :leaf(copy points[..split]), :leaf(copy points[split..]), first, last)
+  @put_fork(at, :leaf(copy points[..split]), :leaf(copy points[split..]), first)
 }
 
-// `left` and `right` are any ceilings of the two children.
-fn Tree.put_fork(
-  edit self,
-  at: Size,
-  take earlier: Node,
-  take later: Node,
-  left: Point,
-  right: Point,
-) {
+// `start` is any of the earlier child's ceilings.
+fn Tree.put_fork(edit self, at: Size, take earlier: Node, take later: Node, start: Point) {
+  proved require at < @nodes.size, earlier.is_within(@nodes.size), later.is_within(@nodes.size)
+  claim @nodes.size >= old @nodes.size
+  claim every path: Path {
+    if (old self).clears(path) and (old earlier).clears(path) and (old later).clears(path) {
+      @clears(path)
+    }
+  }
+
   children = @unused_pairs.pop() else {
     @nodes.grow_by(2, :leaf([]))
     @nodes.size - 2
@@ -183,17 +243,32 @@ fn Tree.put_fork(
 
   _ = @swap(children, earlier)
   _ = @swap(children + 1, later)
-  @find_bridge(at, Fork { children, left, right })
+  @find_bridge(at, children, start)
 }
 
 // Puts a child in the place of its fork, whose other child is empty.
 fn Tree.lift_child(edit self, at: Size, fork: Fork, child: Size) {
+  proved require at < @nodes.size, child < @nodes.size, fork.children + 1 < @nodes.size
+  claim @nodes.size == old @nodes.size
+  claim every path: Path {
+    if (old self).clears(path) { @clears(path) }
+  }
+
   node = @swap(child, :leaf([]))
   _ = @swap(at, node)
   @unused_pairs.push(fork.children)
 }
 
 fn Tree.swap(edit self, at: Size, take node: Node) -> Node {
+  proved require at < @nodes.size, node.is_within(@nodes.size)
+  claim @nodes.size == old @nodes.size and result.is_within(@nodes.size)
+  claim every path: Path {
+    if (old self).clears(path) {
+      result.clears(path) and if (old node).clears(path) { @clears(path) }
+    }
+  }
+
+  proof sum_bounds(@nodes, other => other.count(), 0, 1 << 56)
   @count += node.count() - @nodes[at].count()
   replace(edit @nodes[at], node)
 }
@@ -207,7 +282,7 @@ fn Node.is_empty(self) -> Bool { self is :leaf(points) and points.is_empty() }
 // Whether x starts with the bits that all of the fork's ceilings do. If not, it's beyond them all.
 fn Fork.spans(self, x: Int) -> Bool { shared_bits(x, @left.x) != shared_bits(x, @right.x) }
 
-fn Fork.child_for(self, x: Int) -> Size {
+fn Fork.child_for(self, x: Int) -> Int {
   is_right = if @spans(x) {
     shared_bits(x, @left.x) < shared_bits(x, @right.x)
   } else {

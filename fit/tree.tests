@@ -61,7 +61,7 @@ test "a view picks from a tree as it does from a list, while ceilings come and g
       model.retain(other => not from <= other.x <= to)
     }
 
-    expect tree.count == model.size
+    expect tree.point_count() == model.size
     if round % 20 == 0 {
       eye = scene.point(rng.below(1001) - 500, edit rng)
       expect_views(tree, model, eye, Slope { rise: rng.below(1400), run: scene.spacing })
@@ -76,5 +76,5 @@ test "the nodes of ceilings that have gone are used again" {
     if x % 100 == 0 { _ = tree.remove(0, x - 1000) }
   }
 
-  expect tree.count == 1099 and tree.nodes.size < 200
+  expect tree.point_count() == 1099 and tree.nodes.size < 200
 }

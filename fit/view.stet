@@ -16,6 +16,8 @@ pub type View {
   pub readonly middle: Point? = none,
   pub readonly right: Point? = none,
 }
+  claim if @left is some(point) { point.x < @x }
+  claim if @right is some(point) { @x < point.x }
 
 // If any ceilings keep every path from passing over the point, then this view's do. They also limit
 // the rates of a path that's on or over it as much as all of them do.
