@@ -114,6 +114,42 @@ test "distant messages still count in full toward the rates and later times" {
   }
 }
 
+// With a history of 2 and these polls, the latest distant time is sometimes before the latest old
+// one, and sometimes after it.
+test "with polls between them, distant messages count in full at later times" {
+  set_time_limit(120s)
+  var rng = random.new(each(0..4))
+  options = random_options(edit rng, 2)
+  var pair = Pair.new(options)
+  for round, reading in random_stream(edit rng, options, 4500, 1400) {
+    pair.add(reading)
+    if round % 20 == 0 {
+      horizon = max(round - 1999, (round / 1400 - 1) * 1400)
+      pair.expect_same_at(horizon * period + rng.below((2200 * period) >> rng.below(12)))
+    }
+  }
+}
+
+// The clocks are so far apart that at one end, the paths get further from 0 than any timestamp can.
+test "one-way messages limit answers at the ends of time as replies do" (seed: u32) {
+  var rng = random.new(seed)
+  options = random_options(edit rng, 64)
+  scale = max_timestamp / (4000 * period)
+  shift = [-1, 1][rng.below(2)] * (max_timestamp / 10 + rng.below(max_timestamp / 2))
+  var pair = Pair.new(options)
+  for reading in random_stream(edit rng, options, 150, 100) {
+    pair.add(Reading {
+      remote: reading.remote * scale,
+      local_sent: reading.local_sent.map(local => local * scale + shift),
+      local_received: reading.local_received * scale + shift,
+    })
+  }
+
+  for side in [-1, 1] {
+    pair.expect_same_at(side * (max_timestamp - rng.below(max_timestamp / 2)))
+  }
+}
+
 const tenth = Options { local_tick: 0, remote_tick: 0, max_wander_ppb: 100_000_000, history: 3 }
 
 // With no delay, every message limits a path.
