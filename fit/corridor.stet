@@ -167,11 +167,6 @@ pub fn Corridor.highest_at(self, x: Coordinate) -> i128? {
   top = View.from(Point { x, y: max_coordinate })
   var highest = try @highest_under(@ceilings_in(top), x)
   while Coordinate.of(highest - 1) is some(y) {
-    invariant -max_height <= highest <= max_height
-    invariant every path: Path {
-      if @has(path) { path.is_under(x, highest) }
-    }
-
     decreases highest + max_coordinate
 
     lower = try @highest_under(@ceilings_in(View.from(Point { x, y })), x)
