@@ -76,6 +76,7 @@ A remote time is *old* once at least `history` of the epoch's requests have a la
 So that memory doesn't keep growing however seldom you poll, a remote time may become *distant* once 1,000 × `history` one-way messages with later timestamps have been added in the epoch, whether or not exchanges came between them. By default, that takes 107 minutes at ten a second.
 - One-way messages that grow distant still count in full at the times that aren't: toward answers about those times, and toward the drift, the rates and the jumps that messages from those times show.
 - An answer about a distant time still covers every path, but its `high` may be greater than necessary. If you add an exchange from a distant time, it counts, but may be compared with only some of the one-way messages around it.
+- The corners of the distant messages' convex boundary are kept until they're old, so that later answers stay exact. If a crystal ages, they keep growing in number, at the pace that's given under Cost.
 
 ### Choosing the wander limit
 For each clock, take from its data sheet the whole span that its frequency can move through during an epoch. Add the two clocks' spans, multiply ppm by 1,000, and round up generously.
@@ -89,7 +90,9 @@ For example, two oscillators that are stable to ±0.5 ppm and age by 1 ppm a yea
 A limit that's too small brings false jumps, and intervals that miss the truth. One that's too large only widens the intervals, and lets larger jumps go unnoticed. Each 1,000 adds up to about a microsecond to each end for every second between a reading and the nearest quick exchange.
 
 ### Choosing the history
-Take the longest time from when the remote clock makes a reading until you convert it, or from when a request arrives until you add its exchange, if that's longer. The history should be more than the number of requests that you send in that time. If you poll once a second, the default suits readings that are up to a minute late, and those that are five minutes late need over 300. While the clocks are steady, a history that's too short never makes an answer wrong, but it may be wider, or none. A longer one costs time and memory in proportion. However often you poll, it should also be more than a thousandth of the one-way messages that come in that time, so at ten a second, readings that are converted a day late need over 864.
+Take the longest time from when the remote clock makes a reading until you convert it, or from when a request arrives until you add its exchange, if that's longer. The history should be more than the number of requests that you send in that time. If you poll once a second, the default suits readings that are up to a minute late, and those that are five minutes late need over 300. However often you poll, it should also be more than a thousandth of the one-way messages that come in that time, so at ten a second, readings that are converted a day late need over 864. While the clocks are steady, a history that's too short never makes an answer wrong, but it may be wider, or none.
+
+A longer history costs memory in proportion, for the exchanges and for up to 1,000 times as many one-way messages. Every call's time grows in proportion to the exchanges that it holds, but only with the logarithm of the one-way messages.
 
 ## Jumps
 A new epoch begins with the first message that doesn't fit. If that's a reply, its request may be from before the jump, and is left out. The same goes for an exchange in which a clock's readings go back by more than its tick. If you have other exchanges or one-way messages in flight when an epoch begins, drop them for the same reason, since one from before the jump can bring back the old clocks' line.
@@ -103,7 +106,18 @@ At worst, delays that follow a smooth curve keep every point. Calls then take lo
 
 With a wander limit, it keeps up to `history` arrival timestamps, the points that aren't old, and the few old ones that still limit a newer time. That's about two points for each exchange in the history, and was at most 153 over a million randomly delayed exchanges with the default. Adding one of those takes about 20 µs, and a conversion about 7 µs. Both grow in proportion to the number of points. A request's point stands a tick after its arrival, so it's kept for that much longer, and delays that follow a smooth curve can keep any number of old points.
 
-Adding a one-way message takes about 70 ns with no wander limit, and 3 to 10 µs with one. Most of those that limit no path are then dropped without waiting until they're old or distant. At ten a second, with delays that vary by 10 ms and a wander limit of 2,000, at most about 330 points were kept, whether the polls came each minute or only at the start. A steadier link or a larger limit keeps more, up to every message that's neither old nor distant. A call only looks at a few hundred of those, unless their delays follow a smooth curve or they came far out of order, though adding an exchange also makes a quick pass over them all. They're indexed by copies of some of their points, which `point_count` leaves out.
+### The cost of one-way messages
+Adding one takes about 70 ns with no wander limit. The rest of this section is about having one, and its figures are for ten messages a second.
+
+**Time.** With the default history, or few polls, adding a message takes 1 to 10 µs on average, and a conversion 2 to 13 µs. In any order and with any delays, those only grow with the logarithm of the messages that are kept. The exchanges in the history add to them in proportion, so with 1,000 of those, a message takes about 30 µs and a conversion about 40 µs.
+
+Messages are sorted out in batches, so a few calls take up to a millisecond or two. A call that makes many messages old or distant at once, as when polling resumes, also takes about 40 ns for each of them, or 1.5 µs for each that's a corner of their convex boundary. For a day of them on a steady link, that's 30 ms.
+
+**Memory.** Most messages that limit no path are dropped without waiting until they're old or distant. With the default history, delays that vary by 10 ms and a wander limit of 2,000, at most about 330 points were kept, whether the polls came each minute or only at the start. With a history of 1,000 and a limit of 5,000, they leveled off at about 5,400, with a poll each day. A steadier link or a larger limit keeps more, up to every message that's neither old nor distant. That's about 1,000 × (`history` + 1) of them, at some 25 bytes each with their index.
+
+Messages that are out of order can keep more than that. They're counted in groups of 1,000 as they're added, and a group only makes the times before its earliest message distant. So while a sensor uploads stored readings beside live ones, the live ones don't grow distant.
+
+**The corners of the distant messages' convex boundary are the exception to a level memory.** With a fixed rate there are only a few. But if the local clock keeps speeding up against the remote one, as when a crystal ages, they grow with the epoch until polls make them old. With aging of 1 ppm a year, that's about 22 points a day if the delays vary by 10 ms, 100 a day if they vary by 0.1 ms, and 3,000 a day if they don't vary at all. At worst, on a smooth curve, every message is a corner. Each takes about 70 bytes.
 
 ## What's proved
 **No timestamp can overflow the arithmetic or cause a panic,** whatever the options. One that's out of range is refused, and changes nothing. That goes for exchanges and one-way messages alike.
@@ -145,7 +159,7 @@ An option outside its range panics. So would a count of epochs that didn't fit i
 - With a wander limit: that a new epoch begins when no path fits, and just when it keeps its request; that answers are as narrow as they can be, and only none if they have to be; the rules for old times and old exchanges; and that old points which limit nothing are dropped. tests/wander_model.tests compares those with a model that keeps every message, on small numbers.
 - That the history changes no outcome, rate, drift or answer about a time that isn't old, if no exchange was old when it was added. Besides the model, tests/history.tests compares short histories with an endless one, on large numbers too.
 - With a wander limit, that a one-way message narrows the answers as a reply does, and the rules for distant times. The model covers short runs, and tests/streams.tests compares long ones with an estimator that keeps every message as a reply.
-- The costs of one-way messages. test/sensor_readings.stet takes ten a second, for a month with no wander limit and up to a day with one, and limits the points and the CPU time.
+- The costs of one-way messages. test/sensor_readings.stet takes ten a second, for a month with no wander limit and up to a day with one, and limits the points and the CPU time. tests/streams.tests limits the points with any spacing of the polls. test/reading_cases.stet and test/reading_costs.stet compare the time for a call in short runs and long ones, in four orders, on steady, noisy and aging links, and when polling resumes. They'd notice a time that grew in proportion to the points or the epoch, but the figures above are only measured.
 - That a rate is rounded only if it has to be, and by how little. That it's rounded outward is proved.
 - The costs with a wander limit. test/wandering_days.stet polls once a second for three days, and limits the points, the CPU time and the median width.
 - The options' defaults and ranges, the size of the limit on timestamps, and that `OutOfRange` names the timestamp at fault.
