@@ -3,7 +3,7 @@ import clock_drift { OutOfRange }
 import tasks
 import unix
 
-// No job needs more than a few seconds, so this only stops one that has already failed.
+// No job needs much over 20 s, so this only stops one that has already failed.
 const limits = tasks.Limits { cpu: :total(60s) }
 
 // This counts nanoseconds of CPU time, so a busy machine adds little to it.
