@@ -1,21 +1,12 @@
 import sim
 import tasks
+import ./support/shorthand { exact, exchange, one_epoch, poll }
 
-const exact = Options { local_tick: 0, remote_tick: 0 }
-
-fn exchange(t1: Int, t2: Int, t3: Int, t4: Int) -> Exchange {
-  Exchange { local_sent: t1, remote_received: t2, remote_sent: t3, local_received: t4 }
-}
-
-// A round trip that takes 5 each way, while the local clock is ahead by the offset.
-fn trip(remote: Int, offset: Int) -> Exchange {
-  exchange(remote + offset - 5, remote, remote, remote + offset + 5)
-}
+// A round trip that takes 5 each way.
+fn trip(remote: Int, offset: Int) -> Exchange { poll(remote, offset, out: 5, back: 5) }
 
 fn settled(options: Options = exact) -> Estimator {
-  var estimator = Estimator.new(options)
-  for remote in [0, 100] { _ = estimator.add(trip(remote, 1000)) }
-  estimator
+  one_epoch(options, [trip(0, 1000), trip(100, 1000)])
 }
 
 test "it takes two exchanges to convert a later time" {

@@ -1,24 +1,15 @@
 // Times the package on a typical link, and on the worst ones for the size of its hulls.
 import clock_drift { Estimator, Exchange, OneWay, Options }
 import random
+import ../support/shorthand { poll }
 
 const count = 1_000_000
 const second = 1_000_000_000
 
-fn exchange(round: Int, delay_out: Int, delay_back: Int) -> Exchange {
-  remote = round * second
-  Exchange {
-    local_sent: remote - delay_out,
-    remote_received: remote,
-    remote_sent: remote,
-    local_received: remote + delay_back,
-  }
-}
-
 // Delays that fall and then rise along a parabola put every message on a hull.
 fn curved(round: Int) -> Exchange {
   delay = 1000 * second + (round - count / 2).pow(2)
-  exchange(round, delay, delay)
+  poll(round * second, out: delay, back: delay)
 }
 
 fn time(name: Str, exchanges: [Exchange], options: Options = Options {}) {
@@ -60,7 +51,10 @@ fn time_one_way(name: Str, exchanges: [Exchange], options: Options = Options {})
 fn main() {
   var rng = random.new(1)
   jitter = second / 50
-  typical = List.filled_by(count, i => exchange(i, rng.below(jitter), rng.below(jitter)))
+  typical = List.filled_by(count, i => {
+    poll(i * second, out: rng.below(jitter), back: rng.below(jitter))
+  })
+
   time("random", typical)
   time("random, with a wander limit", typical, Options { max_wander_ppb: 2000 })
   time_one_way("one-way", typical)

@@ -1,8 +1,9 @@
 // Checks the costs that README.md gives, on hulls that keep every point. Each job needs a second
 // or two. If its calls were linear where they should be logarithmic, or quadratic where they
 // should be linear, it would need many minutes.
-import clock_drift { Estimator, Exchange, Options, OutOfRange }
+import clock_drift { Estimator, Exchange, OutOfRange }
 import tasks
+import ../support/shorthand { exact, poll }
 
 const count = 1_000_000
 const second = 1_000_000_000
@@ -10,22 +11,14 @@ const second = 1_000_000_000
 // This counts CPU time, so a busy machine doesn't use it up.
 const limits = tasks.Limits { cpu: :total(30s) }
 
-fn exchange(round: Int, delay: Int) -> Exchange {
-  remote = round * second
-  Exchange {
-    local_sent: remote - delay,
-    remote_received: remote,
-    remote_sent: remote,
-    local_received: remote + delay,
-  }
-}
+fn poll_in(round: Int, delay: Int) -> Exchange { poll(round * second, out: delay, back: delay) }
 
 // Delays that fall and then rise along a parabola put every message on a hull.
 fn curved_delay(round: Int) -> Int { 1000 * second + (round - count / 2).pow(2) }
 
 fn keeping_every_point() -> Estimator {
-  var estimator = Estimator.new(Options { local_tick: 0, remote_tick: 0 })
-  for round in 0..count { _ = estimator.add(exchange(round, curved_delay(round))) }
+  var estimator = Estimator.new(exact)
+  for round in 0..count { _ = estimator.add(poll_in(round, curved_delay(round))) }
   estimator
 }
 
@@ -51,7 +44,7 @@ fn drops_from_the_new_end() -> Bool {
   var estimator = keeping_every_point()
   last = count - 1
   for step in 1..=count {
-    _ = estimator.add(exchange(last, curved_delay(last) - step * 100_000))
+    _ = estimator.add(poll_in(last, curved_delay(last) - step * 100_000))
   }
 
   estimator.epoch == 0 and count < estimator.point_count() < 3 * count / 2
@@ -60,7 +53,7 @@ fn drops_from_the_new_end() -> Bool {
 // An exchange from the middle arrives late, and is so quick that it drops half of the points.
 fn drops_from_the_middle() -> Bool {
   var estimator = keeping_every_point()
-  _ = estimator.add(exchange(count / 2, curved_delay(count / 2) - (count / 4).pow(2)))
+  _ = estimator.add(poll_in(count / 2, curved_delay(count / 2) - (count / 4).pow(2)))
   estimator.epoch == 0 and estimator.point_count() == count + 4
 }
 

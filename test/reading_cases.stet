@@ -1,21 +1,13 @@
 // Worked cases for long runs of a sensor's readings, with their answers and their costs. Both
 // clocks count nanoseconds. Each time is compared with another from the same run, to suit any
 // machine.
-import clock_drift { Estimator, Exchange, Interval, OneWay, Options }
+import clock_drift { Estimator, Exchange, OneWay, Options }
 import random
+import ../support/shorthand { poll, span }
 import ./timing { cpu_time, is_within, passes }
 
 const millisecond = 1_000_000
 const period = 100 * millisecond
-
-fn poll(remote: Int) -> Exchange {
-  Exchange {
-    local_sent: remote - millisecond,
-    remote_received: remote,
-    remote_sent: remote,
-    local_received: remote + millisecond,
-  }
-}
 
 fn reading(round: Int) -> OneWay {
   OneWay { remote_sent: round * period, local_received: round * period + millisecond }
@@ -30,7 +22,7 @@ fn polled_once(history: Int) -> Estimator {
     history,
   })
 
-  _ = estimator.add(poll(0))
+  _ = estimator.add(poll(0, out: millisecond, back: millisecond))
   estimator
 }
 
@@ -44,8 +36,6 @@ fn time_to_add(
     for round in first..=last { _ = estimator.add_one_way(message(round)) }
   })
 }
-
-fn span(low: Int, high: Int) -> Interval { Interval { low, high } }
 
 // The first readings grow distant at about the 500,000th.
 fn some_grow_distant() -> Bool {
@@ -113,7 +103,9 @@ fn polling_resumes() -> Bool {
   var estimator = polled_once(250)
   readings = time_to_add(edit estimator, 1, 200_000, reading)
   polls = cpu_time(() => {
-    for round in 1..=250 { _ = estimator.add(poll((200_000 + 10 * round) * period)) }
+    for round in 1..=250 {
+      _ = estimator.add(poll((200_000 + 10 * round) * period, out: millisecond, back: millisecond))
+    }
   })
 
   is_within(1, "250 polls after 200,000 readings", readings, polls)

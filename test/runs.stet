@@ -1,7 +1,8 @@
 // Makes one kind of run at two sizes, of which the larger has dozens of times as many readings, and
 // compares their times for a call.
-import clock_drift { Estimator, Exchange, OneWay, Options }
+import clock_drift { Estimator, OneWay, Options }
 import random
+import ../support/shorthand { poll }
 import ./timing { cpu_time, is_within, passes }
 
 // This is so long that two million delays can follow a parabola, and still keep to the wander
@@ -58,24 +59,15 @@ fn Run.rounds(self, edit rng: random.Rng) -> List<Int> {
   rounds
 }
 
-fn poll(remote: Int, delay_out: Int, delay_back: Int) -> Exchange {
-  Exchange {
-    local_sent: remote - delay_out,
-    remote_received: remote,
-    remote_sent: remote,
-    local_received: remote + delay_back,
-  }
-}
-
 fn Run.resume_polling(self, edit estimator: Estimator, last: OneWay) {
-  (delay_out, delay_back) = match @polls {
+  (out, back) = match @polls {
     :once => return
     :resume_slow => (latency, last.local_received - last.remote_sent + period / 100_000)
     :resume_quick => (0, 0)
   }
 
   for after in 1..=@history {
-    _ = estimator.add(poll(last.remote_sent + after, delay_out, delay_back))
+    _ = estimator.add(poll(last.remote_sent + after, out: out, back: back))
   }
 }
 
@@ -88,7 +80,7 @@ fn Run.costs(self) -> Costs {
 
   options = Options { max_drift_ppm: 200, max_wander_ppb: 5000, history: @history }
   var estimator = Estimator.new(options)
-  _ = estimator.add(poll(-@readings * period, latency, latency))
+  _ = estimator.add(poll(-@readings * period, out: latency, back: latency))
 
   timed = @readings / 5
   for message in messages[..@readings - timed] { _ = estimator.add_one_way(message) }

@@ -1,30 +1,6 @@
 // Worked cases for one-way messages.
-import clock_drift {
-  Estimator, Exchange, Interval, OneWay, Options, OutOfRange, Rate, RateRange, max_timestamp,
-}
-
-const exact = Options { local_tick: 0, remote_tick: 0 }
-const tenth = Options { ..exact, max_wander_ppb: 100_000_000 }
-
-fn exchange(t1: Int, t2: Int, t3: Int, t4: Int) -> Exchange {
-  Exchange { local_sent: t1, remote_received: t2, remote_sent: t3, local_received: t4 }
-}
-
-// An exchange that takes no time.
-fn at(time: Int) -> Exchange { exchange(time, time, time, time) }
-
-fn one_way(remote_sent: Int, local_received: Int) -> OneWay {
-  OneWay { remote_sent, local_received }
-}
-
-fn span(low: Int, high: Int) -> Interval { Interval { low, high } }
-fn rate(local: Int, remote: Int) -> Rate { Rate { local, remote } }
-
-fn one_epoch(options: Options, exchanges: [Exchange]) -> Estimator {
-  var estimator = Estimator.new(options)
-  for next in exchanges { expect estimator.add(next) == :same_epoch }
-  estimator
-}
+import clock_drift { Estimator, Options, OutOfRange, RateRange, max_timestamp }
+import ../support/shorthand { exact, exchange, one_epoch, one_way, poll, rate, span, tenth }
 
 fn settled(options: Options = exact) -> Estimator {
   one_epoch(options, [exchange(0, 10, 10, 20), exchange(1000, 1010, 1010, 1020)])
@@ -90,7 +66,7 @@ test "the order of messages and exchanges doesn't matter" {
 }
 
 test "a message limits a path that wanders" {
-  var estimator = one_epoch(tenth, [at(0), at(1000)])
+  var estimator = one_epoch(tenth, [poll(0), poll(1000)])
   expect estimator.add_one_way(one_way(2000, 1950)) == :same_epoch
   expect estimator.to_local(1500) == span(1454, 1496)
   expect estimator.to_local(3000) == span(2818, 2995)
@@ -98,7 +74,7 @@ test "a message limits a path that wanders" {
 }
 
 test "a message that needs more than the wander limit is a jump" {
-  var estimator = one_epoch(tenth, [at(0), at(1000)])
+  var estimator = one_epoch(tenth, [poll(0), poll(1000)])
   (local, epoch) = each((1910, 0), (1909, 1))
   expect (estimator.add_one_way(one_way(2000, local)) == :new_epoch) == (epoch == 1)
   expect estimator.epoch == epoch
@@ -132,7 +108,7 @@ test "a timestamp that's out of range is refused, the remote one first" {
 
 test "an old message is ignored if it fits, and is a jump if it doesn't" {
   // The times before 3000 are old.
-  before = one_epoch(Options { ..tenth, history: 2 }, List.filled_by(5, i => at(1000 * i)))
+  before = one_epoch(Options { ..tenth, history: 2 }, List.filled_by(5, i => poll(1000 * i)))
   var estimator = copy before
   expect estimator.add_one_way(one_way(2999, 2999)) == :same_epoch
   expect estimator == before
@@ -141,10 +117,10 @@ test "an old message is ignored if it fits, and is a jump if it doesn't" {
 }
 
 test "messages make no time old" {
-  var estimator = one_epoch(Options { ..tenth, history: 2 }, [at(0)])
+  var estimator = one_epoch(Options { ..tenth, history: 2 }, [poll(0)])
   for time in 1000..1100 {
     expect estimator.add_one_way(one_way(time, time)) == :same_epoch
   }
 
-  expect estimator.add(at(500)) == :same_epoch and estimator.to_local(500) == span(500, 500)
+  expect estimator.add(poll(500)) == :same_epoch and estimator.to_local(500) == span(500, 500)
 }

@@ -1,14 +1,8 @@
 // Worked cases for long runs of a sensor's readings, with a wander limit.
-import clock_drift { Estimator, Exchange, Interval, OneWay, Options }
+import clock_drift { Estimator, OneWay, Options }
+import ../support/shorthand { exact, exchange, span }
 
-const exact = Options { local_tick: 0, remote_tick: 0 }
 const millisecond = 1_000_000
-
-fn exchange(t1: Int, t2: Int, t3: Int, t4: Int) -> Exchange {
-  Exchange { local_sent: t1, remote_received: t2, remote_sent: t3, local_received: t4 }
-}
-
-fn span(low: Int, high: Int) -> Interval { Interval { low, high } }
 
 test "readings grow distant though polls come between them" {
   var estimator =

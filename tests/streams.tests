@@ -2,6 +2,7 @@
 // that keeps every one, which gets each as an exchange whose request left too early to matter.
 import clock_drift { Estimator, Exchange, Interval, OneWay, Options, max_timestamp }
 import random
+import ../support/shorthand { poll, tenth }
 
 const period = 1000
 
@@ -150,7 +151,7 @@ test "one-way messages limit answers at the ends of time as replies do" (seed: u
   }
 }
 
-const tenth = Options { local_tick: 0, remote_tick: 0, max_wander_ppb: 100_000_000, history: 3 }
+const short_history = Options { ..tenth, history: 3 }
 
 // With no delay, every message limits a path.
 fn prompt(round: Int, is_reply: Bool) -> Reading {
@@ -159,7 +160,7 @@ fn prompt(round: Int, is_reply: Bool) -> Reading {
 }
 
 test "while polls come, no time is distant until enough later messages have" {
-  var pair = Pair.new(tenth)
+  var pair = Pair.new(short_history)
   for round in 0..9000 {
     pair.add(prompt(round, round % 3000 == 0))
     if round % 50 == 0 { pair.expect_same_at(max(round - 2999, 0) * period) }
@@ -169,21 +170,21 @@ test "while polls come, no time is distant until enough later messages have" {
 }
 
 test "with no polls, the points stay few, and exchanges at distant times still count" {
-  var estimator = Estimator.new(tenth)
+  var estimator = Estimator.new(short_history)
   for round in 0..20_000 {
     time = round * period
-    if round == 500 { _ = estimator.add(exchange_at(time, 0)) }
+    if round == 500 { _ = estimator.add(poll(time)) }
     expect estimator.add_one_way(OneWay { remote_sent: time, local_received: time + 1 })
       == :same_epoch
     expect estimator.point_count() < 4200
   }
 
   expect estimator.to_local(500 * period) == Interval { low: 500 * period, high: 500 * period }
-  expect estimator.add(exchange_at(period, 0)) == :same_epoch
+  expect estimator.add(poll(period)) == :same_epoch
   expect estimator.to_local(period) == Interval { low: period, high: period }
 
   // This request fits the other exchanges, but not the first message.
-  expect estimator.add(exchange_at(0, 2)) == :new_epoch
+  expect estimator.add(poll(0, offset: 2)) == :new_epoch
 }
 
 // The last 1000 times the history are kept, with up to 1000 more that don't make a group yet. The
@@ -196,7 +197,7 @@ test "however the polls are spaced, the points level off" (seed: u32) {
   for round in 0..4000 * options.history {
     time = round * period
     if round == next_poll {
-      expect estimator.add(exchange_at(time, 0)) == :same_epoch
+      expect estimator.add(poll(time)) == :same_epoch
       next_poll += longest_gap - rng.below(longest_gap / 2)
     } else {
       expect estimator.add_one_way(OneWay { remote_sent: time, local_received: time })
@@ -204,16 +205,5 @@ test "however the polls are spaced, the points level off" (seed: u32) {
     }
 
     expect estimator.point_count() <= 1000 * (options.history + 1) + 100
-  }
-}
-
-// An exchange that takes no time, while the local clock is ahead by the offset.
-fn exchange_at(remote: Int, offset: Int) -> Exchange {
-  local = remote + offset
-  Exchange {
-    local_sent: local,
-    remote_received: remote,
-    remote_sent: remote,
-    local_received: local,
   }
 }

@@ -1,25 +1,8 @@
 // Worked cases for a rate that wanders.
-import clock_drift { Estimator, Exchange, Interval, Options, Rate, RateRange, max_timestamp }
+import clock_drift { Estimator, Exchange, Options, RateRange, max_timestamp }
+import ../support/shorthand { exchange, one_epoch, poll, rate, span, tenth }
 
-const tenth = Options { local_tick: 0, remote_tick: 0, max_wander_ppb: 100_000_000 }
-
-fn exchange(t1: Int, t2: Int, t3: Int, t4: Int) -> Exchange {
-  Exchange { local_sent: t1, remote_received: t2, remote_sent: t3, local_received: t4 }
-}
-
-// An exchange that takes no time.
-fn at(remote: Int, local: Int) -> Exchange { exchange(local, remote, remote, local) }
-
-fn span(low: Int, high: Int) -> Interval { Interval { low, high } }
-fn rate(local: Int, remote: Int) -> Rate { Rate { local, remote } }
-
-fn one_epoch(options: Options, exchanges: [Exchange]) -> Estimator {
-  var estimator = Estimator.new(options)
-  for next in exchanges { expect estimator.add(next) == :same_epoch }
-  estimator
-}
-
-fn settled(options: Options = tenth) -> Estimator { one_epoch(options, [at(0, 0), at(1000, 1000)]) }
+fn settled(options: Options = tenth) -> Estimator { one_epoch(options, [poll(0), poll(1000)]) }
 
 test "a path can bend between two exchanges, and beyond them" {
   estimator = settled()
@@ -32,16 +15,16 @@ test "a path can bend between two exchanges, and beyond them" {
 
 test "a change of rate that uses up the limit leaves one path" {
   var estimator = settled()
-  expect estimator.add(at(2000, 2100)) == :same_epoch
+  expect estimator.add(poll(2000, offset: 100)) == :same_epoch
   expect estimator.to_local(500) == span(500, 500) and estimator.to_local(1500) == span(1550, 1550)
   expect estimator.to_local(3000) == span(3100, 3200)
   expect estimator.drift_ppb() == span(0, 100_000_000)
 }
 
 test "a change of rate that's over the limit is a jump" {
-  (max_wander_ppb, local) = each((0, 2100), (100_000_000, 2101))
+  (max_wander_ppb, offset) = each((0, 100), (100_000_000, 101))
   var estimator = settled(Options { ..tenth, max_wander_ppb })
-  expect estimator.add(at(2000, local)) == :new_epoch
+  expect estimator.add(poll(2000, offset)) == :new_epoch
   expect estimator.epoch == 1 and estimator.to_local(3000) is none
 }
 
@@ -50,9 +33,9 @@ test "a path keeps to the limit on drift" {
   expect estimator.to_local(500) == span(476, 524) and estimator.to_local(2000) == span(1950, 2050)
 
   var too_fast = copy estimator
-  expect too_fast.add(at(2000, 2051)) == :new_epoch
+  expect too_fast.add(poll(2000, offset: 51)) == :new_epoch
 
-  expect estimator.add(at(2000, 2050)) == :same_epoch
+  expect estimator.add(poll(2000, offset: 50)) == :same_epoch
   expect estimator.to_local(3000) == span(3004, 3100)
   expect estimator.drift_ppb() == span(-45_454_546, 50_000_000)
 }
@@ -85,7 +68,7 @@ test "the limit suits clocks with different units" {
 
 test "the least and greatest limits are exact over the whole range of timestamps" {
   far = max_timestamp
-  ends = [at(-far, -far), at(far, far)]
+  ends = [poll(-far), poll(far)]
   least = one_epoch(Options { ..tenth, max_wander_ppb: 1 }, ends)
   expect least.to_local(0) == span(-2_249_999_999, 2_249_999_999)
   expect least.drift_ppb() == span(-1, 1)
@@ -98,7 +81,7 @@ test "the least and greatest limits are exact over the whole range of timestamps
 test "a rate that's beyond an Int is no limit" {
   far = max_timestamp
   options = Options { ..tenth, local_tick: far / 45, max_wander_ppb: 1_000_000_000 }
-  estimator = one_epoch(options, [at(0, -far), at(1, far)])
+  estimator = one_epoch(options, [poll(0, offset: -far), poll(1, offset: far - 1)])
   expect estimator.rates() == RateRange { low: rate(4_450_000_000_000_000_000, 1), high: none }
   expect estimator.drift_ppb() is none and estimator.to_local(far) is none
 }
@@ -116,7 +99,7 @@ test "a new epoch keeps the request only if that showed the jump, and fits its r
 
 // With a history of 2, the times before 3000 are old.
 fn with_old_times() -> Estimator {
-  one_epoch(Options { ..tenth, history: 2 }, List.filled_by(5, i => at(1000 * i, 1000 * i)))
+  one_epoch(Options { ..tenth, history: 2 }, List.filled_by(5, i => poll(1000 * i)))
 }
 
 test "only an answer about an old time may be wider than it has to be" {
@@ -130,17 +113,17 @@ test "only an answer about an old time may be wider than it has to be" {
 
 test "an old exchange that fits is ignored, and a restart is noticed" {
   var estimator = with_old_times()
-  expect estimator.add(at(500, 500)) == :same_epoch
+  expect estimator.add(poll(500)) == :same_epoch
   expect estimator.to_local(500) == with_old_times().to_local(500)
-  expect estimator.add(at(10, 5000)) == :new_epoch
+  expect estimator.add(poll(10, offset: 4990)) == :new_epoch
 
   // No time is old in the new epoch.
-  expect estimator.add(at(1010, 6000)) == :same_epoch
+  expect estimator.add(poll(1010, offset: 4990)) == :same_epoch
   expect estimator.to_local(510) == span(5476, 5524)
 }
 
 test "an exchange is old if either of its remote timestamps is" {
-  var estimator = one_epoch(Options { ..tenth, remote_tick: 5, history: 1 }, [at(1000, 1000)])
+  var estimator = one_epoch(Options { ..tenth, remote_tick: 5, history: 1 }, [poll(1000)])
   (received, sent) = each((999, 1001), (1001, 999), (1000, 1001), (1001, 1000))
   expect estimator.add(exchange(1000, received, sent, 1010)) == :same_epoch
   expect (estimator.point_count() == 2) == (min(received, sent) < 1000)
@@ -148,6 +131,6 @@ test "an exchange is old if either of its remote timestamps is" {
 
 test "a remote clock that stands still doesn't use up memory" {
   var estimator = Estimator.new(Options { ..tenth, remote_tick: 10_000, history: 2 })
-  for local in 0..1000 { expect estimator.add(at(0, local)) == :same_epoch }
+  for offset in 0..1000 { expect estimator.add(poll(0, offset)) == :same_epoch }
   expect estimator.point_count() == 2
 }
