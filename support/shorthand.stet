@@ -31,3 +31,8 @@ pub fn one_epoch(options: Options, exchanges: [Exchange]) -> Estimator {
 
   estimator
 }
+
+// Many cases start from these exchanges, between clocks that agree.
+pub fn polled_twice(options: Options = exact) -> Estimator {
+  one_epoch(options, [exchange(0, 10, 10, 20), exchange(1000, 1010, 1010, 1020)])
+}
