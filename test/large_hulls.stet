@@ -1,15 +1,13 @@
 // Checks the costs that README.md gives, on hulls that keep every point. Each job needs a second
 // or two. If its calls were linear where they should be logarithmic, or quadratic where they
 // should be linear, it would need many minutes.
-import clock_drift { Estimator, Exchange, OutOfRange }
-import tasks
+import clock_drift { Estimator, Exchange }
 import ../support/shorthand { exact, poll }
+import ../support/timing { passes }
 
 const count = 1_000_000
 const second = 1_000_000_000
-
-// This counts CPU time, so a busy machine doesn't use it up.
-const limits = tasks.Limits { cpu: :total(30s) }
+const cpu_limit = 30s
 
 fn poll_in(round: Int, delay: Int) -> Exchange { poll(round * second, out: delay, back: delay) }
 
@@ -57,23 +55,12 @@ fn drops_from_the_middle() -> Bool {
   estimator.epoch == 0 and estimator.point_count() == count + 4
 }
 
-fn passes(job: Str, run: concurrent fn() -> Bool fails OutOfRange) -> Bool {
-  start = Clock.monotonic()
-  is_right = tasks.isolated(limits: limits, run) catch tasks.StopReport(report) {
-    Console.print("{job}: {report}")
-    return false
-  }
-
-  Console.print("{job}: {if is_right { "right" } else { "WRONG" }} in {Clock.monotonic() - start}")
-  is_right
-}
-
 fn main() -> u8 {
   results = [
-    passes("adding in order", adds_in_order),
-    passes("answering", answers),
-    passes("dropping from the new end", drops_from_the_new_end),
-    passes("dropping from the middle", drops_from_the_middle),
+    passes("adding in order", cpu_limit, adds_in_order),
+    passes("answering", cpu_limit, answers),
+    passes("dropping from the new end", cpu_limit, drops_from_the_new_end),
+    passes("dropping from the middle", cpu_limit, drops_from_the_middle),
   ]
 
   if results.has(false) { 1 } else { 0 }

@@ -4,10 +4,13 @@
 import clock_drift { Estimator, Exchange, OneWay, Options }
 import random
 import ../support/shorthand { poll, span }
-import ./timing { cpu_time, is_within, passes }
+import ../support/timing { cpu_time, is_within, passes }
 
 const millisecond = 1_000_000
 const period = 100 * millisecond
+
+// No job needs much over 20 s, so this only stops one that has already failed.
+const cpu_limit = 60s
 
 fn reading(round: Int) -> OneWay {
   OneWay { remote_sent: round * period, local_received: round * period + millisecond }
@@ -116,10 +119,10 @@ fn polling_resumes() -> Bool {
 
 fn main() -> u8 {
   results = [
-    passes("some grow distant", some_grow_distant),
-    passes("in any order", in_any_order),
-    passes("the crystal ages", the_crystal_ages),
-    passes("polling resumes", polling_resumes),
+    passes("some grow distant", cpu_limit, some_grow_distant),
+    passes("in any order", cpu_limit, in_any_order),
+    passes("the crystal ages", cpu_limit, the_crystal_ages),
+    passes("polling resumes", cpu_limit, polling_resumes),
   ]
 
   if results.has(false) { 1 } else { 0 }

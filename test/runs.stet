@@ -3,11 +3,14 @@
 import clock_drift { Estimator, OneWay, Options }
 import random
 import ../support/shorthand { poll }
-import ./timing { cpu_time, is_within, passes }
+import ../support/timing { cpu_time, is_within, passes }
 
 // This is so long that two million delays can follow a parabola, and still keep to the wander
 // limit.
 const period = 1_000_000_000_000
+
+// No job needs much over 20 s, so this only stops one that has already failed.
+const cpu_limit = 60s
 
 // Logarithms and the processor's caches make the larger run's readings up to 1.5 times as slow, and
 // its conversions, which are at random times, up to 3.5 times.
@@ -100,7 +103,7 @@ fn Run.costs(self) -> Costs {
 }
 
 pub fn stays_quick(small: Run, large: Run) -> Bool {
-  passes("{large}", () => {
+  passes("{large}", cpu_limit, () => {
     usual = small.costs()
     costs = large.costs()
     (small.polls == :once or is_within(most.polls, "{large}, polls", usual.polls, costs.polls))

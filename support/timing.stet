@@ -1,12 +1,9 @@
-// What the scripts that time one-way messages share.
+// Runs and times the scripts' jobs. This counts CPU time, so a busy machine adds little to it.
 import clock_drift { OutOfRange }
 import tasks
 import unix
 
-// No job needs much over 20 s, so this only stops one that has already failed.
-const limits = tasks.Limits { cpu: :total(60s) }
-
-// This counts nanoseconds of CPU time, so a busy machine adds little to it.
+// The time that a job takes, in nanoseconds.
 pub fn cpu_time(job: fn() fails OutOfRange) -> Int {
   start = unix.Process.read_clock(:thread)
   job()
@@ -20,12 +17,17 @@ pub fn is_within(factor: Int, name: Str, usual: Int, measured: Int) -> Bool {
   is_quick
 }
 
-pub fn passes(name: Str, job: concurrent fn() -> Bool fails OutOfRange) -> Bool {
+// Says whether a job returns true within the limit.
+pub fn passes(name: Str, limit: Duration, job: concurrent fn() -> Bool fails OutOfRange) -> Bool {
+  start = Clock.monotonic()
+  limits = tasks.Limits { cpu: :total(limit) }
   is_right = tasks.isolated(limits: limits, job) catch tasks.StopReport(report) {
     Console.print("{name}: {report}")
     return false
   }
 
-  if not is_right { Console.print("{name}: FAILED") }
+  Console.print(
+    "{name}: {if is_right { "passed" } else { "FAILED" }} in {Clock.monotonic() - start}"
+  )
   is_right
 }
