@@ -20,9 +20,9 @@ fn main() {
     Console.print("remote 500 was from {local.low} to {local.high}")  // From 5490 to 5509.
   }
 
-  // A reading that the peer sent by itself. This one narrows that interval to 5490 to 5501.
-  reading = OneWay { remote_sent: 600, local_received: 5597 }
-  if estimator.add_one_way(reading) == :new_epoch { Console.print("a clock jumped") }
+  // A message that the peer sent by itself. This one narrows that interval to 5490 to 5501.
+  message = OneWay { remote_sent: 600, local_received: 5597 }
+  if estimator.add_one_way(message) == :new_epoch { Console.print("a clock jumped") }
 }
 ```
 
@@ -159,7 +159,7 @@ An option outside its range panics. So would a count of epochs that didn't fit i
 - With a wander limit: that a new epoch begins when no path fits, and just when it keeps its request; that answers are as narrow as they can be, and only none if they have to be; the rules for old times and old exchanges; and that old points which limit nothing are dropped. tests/wander_model.tests compares those with a model that keeps every message, on small numbers.
 - That the history changes no outcome, rate, drift or answer about a time that isn't old, if no exchange was old when it was added. Besides the model, tests/history.tests compares short histories with an endless one, on large numbers too.
 - With a wander limit, that a one-way message narrows the answers as a reply does, and the rules for distant times. The model covers short runs, and tests/streams.tests compares long ones with an estimator that keeps every message as a reply.
-- The costs of one-way messages. test/sensor_readings.stet takes ten a second, for a month with no wander limit and up to a day with one, and limits the points and the CPU time. tests/streams.tests limits the points with any spacing of the polls. test/reading_cases.stet and test/reading_costs.stet compare the time for a call in short runs and long ones, in four orders, on steady, noisy and aging links, and when polling resumes. They'd notice a time that grew in proportion to the points or the epoch, but the figures above are only measured. slow/long_history.stet does the same for a history of 800, and is run by hand with `stet run`.
+- The costs of one-way messages. test/one_way_days.stet takes ten a second, for a month with no wander limit and up to a day with one, and limits the points and the CPU time. tests/streams.tests limits the points with any spacing of the polls. test/one_way_timed_cases.stet and test/one_way_scaling.stet compare the time for a call in short runs and long ones, in four orders, on steady, noisy and aging links, and when polling resumes. They'd notice a time that grew in proportion to the points or the epoch, but the figures above are only measured. slow/long_history.stet does the same for a history of 800, and is run by hand with `stet run`.
 - That a rate is rounded only if it has to be, and by how little. That it's rounded outward is proved.
 - The costs with a wander limit. test/wandering_days.stet polls once a second for three days, and limits the points, the CPU time and the median width.
 - The options' defaults and ranges, the size of the limit on timestamps, and that `OutOfRange` names the timestamp at fault.

@@ -11,7 +11,7 @@ test "the example in README.md" {
 
   expect estimator.to_local(500) is some(local) and local.low == 5490 and local.high == 5509
 
-  reading = OneWay { remote_sent: 600, local_received: 5597 }
-  expect estimator.add_one_way(reading) == :same_epoch
+  message = OneWay { remote_sent: 600, local_received: 5597 }
+  expect estimator.add_one_way(message) == :same_epoch
   expect estimator.to_local(500) is some(local) and local.low == 5490 and local.high == 5501
 }

@@ -1,13 +1,13 @@
 // Runs long streams of one-way messages with a wander limit. It compares them with an estimator
 // that keeps every one, which gets each as an exchange whose request left too early to matter.
-import clock_drift { Estimator, Exchange, Interval, OneWay, Options, max_timestamp }
+import clock_drift { Estimator, Exchange, Options, max_timestamp }
 import random
-import ../support/shorthand { poll, tenth }
+import ../support/shorthand { one_way, poll, span, tenth }
 
 const period = 1000
 
 // A message from the peer, which is a reply if it has the time when a request was sent.
-data Reading { remote: Int, local_sent: Int?, local_received: Int }
+data Message { remote: Int, local_sent: Int?, local_received: Int }
 
 data Pair { sparing: Estimator, keeping: Estimator }
 
@@ -16,8 +16,8 @@ fn Pair.new(options: Options) -> Pair {
   Pair { sparing: Estimator.new(options), keeping }
 }
 
-fn Pair.add(edit self, reading: Reading) {
-  Reading { remote, local_sent, local_received } = reading
+fn Pair.add(edit self, message: Message) {
+  Message { remote, local_sent, local_received } = message
   exchange = Exchange {
     local_sent: local_sent else -max_timestamp,
     remote_received: remote,
@@ -26,7 +26,7 @@ fn Pair.add(edit self, reading: Reading) {
   }
 
   outcome = if local_sent is none {
-    @sparing.add_one_way(OneWay { remote_sent: remote, local_received })
+    @sparing.add_one_way(one_way(remote, local_received))
   } else {
     @sparing.add(exchange)
   }
@@ -49,15 +49,15 @@ fn random_options(edit rng: random.Rng, history: Int) -> Options {
   }
 }
 
-// The rate jumps about between 1 and 1 + the limit. Every so many readings is a reply.
-fn random_stream(edit rng: random.Rng, options: Options, count: Int, polls: Int) -> List<Reading> {
+// The rate jumps about between 1 and 1 + the limit. One message in so many is a reply.
+fn random_stream(edit rng: random.Rng, options: Options, count: Int, polls: Int) -> List<Message> {
   most_gain = period * options.max_wander_ppb / 1_000_000_000
   longest_delay = [1, 30, 3000][rng.below(3)]
   var local = 0, gain = 0
   List.filled_by(count, round => {
     if rng.below(100) == 0 { gain = rng.below(most_gain + 1) }
     local += period + gain
-    Reading {
+    Message {
       remote: round * period,
       local_sent: if round % polls == 0 { local - rng.below(longest_delay) } else { none },
       local_received: local + rng.below(longest_delay),
@@ -70,11 +70,11 @@ test "dropping one-way messages changes no answer about a time that isn't old" (
   options = random_options(edit rng, 1 + rng.below(4))
   polls = [7, 60, 200][rng.below(3)]
   var pair = Pair.new(options)
-  for round, reading in random_stream(edit rng, options, 700, polls) {
-    pair.add(reading)
+  for round, message in random_stream(edit rng, options, 700, polls) {
+    pair.add(message)
     if round % 10 == 0 {
-      horizon = (round / polls - options.history + 1) * polls * period
-      pair.expect_same_at(horizon + rng.below((options.history + 1) * polls * period))
+      exact_from = (round / polls - options.history + 1) * polls * period
+      pair.expect_same_at(exact_from + rng.below((options.history + 1) * polls * period))
     }
   }
 }
@@ -82,14 +82,14 @@ test "dropping one-way messages changes no answer about a time that isn't old" (
 test "a long stream can come in any order" (seed: u32) {
   var rng = random.new(seed)
   options = random_options(edit rng, 64)
-  var readings = random_stream(edit rng, options, 500, 100), pair = Pair.new(options)
+  var messages = random_stream(edit rng, options, 500, 100), pair = Pair.new(options)
   match rng.below(3) {
-    0 => readings.reverse()
-    1 => readings.sort_by(reading => reading.local_sent is not none)
-    else => rng.shuffle(edit readings)
+    0 => messages.reverse()
+    1 => messages.sort_by(message => message.local_sent is not none)
+    else => rng.shuffle(edit messages)
   }
 
-  for reading in readings { pair.add(reading) }
+  for message in messages { pair.add(message) }
   for _ in 0..30 { pair.expect_same_at(rng.below(600 * period) - 50 * period) }
 }
 
@@ -99,11 +99,11 @@ test "distant messages still count in full toward the rates and later times" {
   var rng = random.new(each(0..12))
   options = random_options(edit rng, 1)
   var pair = Pair.new(options)
-  for round, reading in random_stream(edit rng, options, 4000, 3500) {
-    pair.add(reading)
+  for round, message in random_stream(edit rng, options, 4000, 3500) {
+    pair.add(message)
     if round % 20 == 0 {
-      horizon = if round < 3500 { max(round - 999, 0) } else { 3500 }
-      pair.expect_same_at(horizon * period + rng.below(1200 * period))
+      exact_from = if round < 3500 { max(round - 999, 0) } else { 3500 }
+      pair.expect_same_at(exact_from * period + rng.below(1200 * period))
 
       past = rng.below(round * period + 1)
       if pair.sparing.to_local(past) is some(wide) {
@@ -122,11 +122,11 @@ test "with polls between them, distant messages count in full at later times" {
   var rng = random.new(each(0..4))
   options = random_options(edit rng, 2)
   var pair = Pair.new(options)
-  for round, reading in random_stream(edit rng, options, 4500, 1400) {
-    pair.add(reading)
+  for round, message in random_stream(edit rng, options, 4500, 1400) {
+    pair.add(message)
     if round % 20 == 0 {
-      horizon = max(round - 1999, (round / 1400 - 1) * 1400)
-      pair.expect_same_at(horizon * period + rng.below((2200 * period) >> rng.below(12)))
+      exact_from = max(round - 1999, (round / 1400 - 1) * 1400)
+      pair.expect_same_at(exact_from * period + rng.below((2200 * period) >> rng.below(12)))
     }
   }
 }
@@ -138,11 +138,11 @@ test "one-way messages limit answers at the ends of time as replies do" (seed: u
   scale = max_timestamp / (4000 * period)
   shift = [-1, 1][rng.below(2)] * (max_timestamp / 10 + rng.below(max_timestamp / 2))
   var pair = Pair.new(options)
-  for reading in random_stream(edit rng, options, 150, 100) {
-    pair.add(Reading {
-      remote: reading.remote * scale,
-      local_sent: reading.local_sent.map(local => local * scale + shift),
-      local_received: reading.local_received * scale + shift,
+  for message in random_stream(edit rng, options, 150, 100) {
+    pair.add(Message {
+      remote: message.remote * scale,
+      local_sent: message.local_sent.map(local => local * scale + shift),
+      local_received: message.local_received * scale + shift,
     })
   }
 
@@ -154,9 +154,9 @@ test "one-way messages limit answers at the ends of time as replies do" (seed: u
 const short_history = Options { ..tenth, history: 3 }
 
 // With no delay, every message limits a path.
-fn prompt(round: Int, is_reply: Bool) -> Reading {
+fn prompt(round: Int, is_reply: Bool) -> Message {
   time = round * period
-  Reading { remote: time, local_sent: if is_reply { time } else { none }, local_received: time }
+  Message { remote: time, local_sent: if is_reply { time } else { none }, local_received: time }
 }
 
 test "while polls come, no time is distant until enough later messages have" {
@@ -174,14 +174,13 @@ test "with no polls, the points stay few, and exchanges at distant times still c
   for round in 0..20_000 {
     time = round * period
     if round == 500 { _ = estimator.add(poll(time)) }
-    expect estimator.add_one_way(OneWay { remote_sent: time, local_received: time + 1 })
-      == :same_epoch
+    expect estimator.add_one_way(one_way(time, time + 1)) == :same_epoch
     expect estimator.point_count() < 4200
   }
 
-  expect estimator.to_local(500 * period) == Interval { low: 500 * period, high: 500 * period }
+  expect estimator.to_local(500 * period) == span(500 * period, 500 * period)
   expect estimator.add(poll(period)) == :same_epoch
-  expect estimator.to_local(period) == Interval { low: period, high: period }
+  expect estimator.to_local(period) == span(period, period)
 
   // This request fits the other exchanges, but not the first message.
   expect estimator.add(poll(0, offset: 2)) == :new_epoch
@@ -200,8 +199,7 @@ test "however the polls are spaced, the points level off" (seed: u32) {
       expect estimator.add(poll(time)) == :same_epoch
       next_poll += longest_gap - rng.below(longest_gap / 2)
     } else {
-      expect estimator.add_one_way(OneWay { remote_sent: time, local_received: time })
-        == :same_epoch
+      expect estimator.add_one_way(one_way(time, time)) == :same_epoch
     }
 
     expect estimator.point_count() <= 1000 * (options.history + 1) + 100

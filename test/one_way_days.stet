@@ -1,8 +1,9 @@
-// Takes ten readings a second from a sensor that's seldom polled. The local crystal's rate only
-// swings if there's a wander limit.
-import clock_drift { Estimator, Exchange, OneWay, Options }
+// Takes ten one-way messages a second from a sensor that's seldom polled. The local crystal's rate
+// only swings if there's a wander limit.
+import clock_drift { Estimator, Exchange, Options }
 import random
 import ../support/crystal { Crystal, random_delay }
+import ../support/shorthand { one_way }
 import ../support/timing { passes }
 
 const millisecond = 1_000_000
@@ -15,7 +16,7 @@ const cpu_limit = 120s
 
 // The sensor is polled each minute until `polls_end`. A delay is 1 ms, plus `jitter` on average.
 data Run {
-  readings: Int,
+  messages: Int,
   polls_end: Int = Int.max_value(),
   max_wander_ppb: Int = 2000,
   jitter: Int = 10 * millisecond,
@@ -29,7 +30,7 @@ fn simulated(run: Run) -> Report {
   crystal = if run.max_wander_ppb == 0 { Crystal { swing: 0.0 } } else { Crystal {} }
   var estimator = Estimator.new(Options { max_drift_ppm: 200, max_wander_ppb: run.max_wander_ppb })
   var rng = random.new(1), misses = 0, most_points = 0
-  for round in 0..run.readings {
+  for round in 0..run.messages {
     now = round * period
     if round % minute == 0 and round < run.polls_end {
       _ = estimator.add(Exchange {
@@ -40,8 +41,7 @@ fn simulated(run: Run) -> Report {
       })
     }
 
-    local_received = crystal.read(now + run.delay(edit rng))
-    _ = estimator.add_one_way(OneWay { remote_sent: now, local_received })
+    _ = estimator.add_one_way(one_way(now, crystal.read(now + run.delay(edit rng))))
     if round % 10 != 0 { continue }
 
     most_points = max(most_points, estimator.point_count())
@@ -67,16 +67,16 @@ fn main() -> u8 {
   results = [
     keeps_the_truth(
       "a month on a line",
-      Run { readings: 30 * day, polls_end: early, max_wander_ppb: 0 },
+      Run { messages: 30 * day, polls_end: early, max_wander_ppb: 0 },
       40,
     ),
-    keeps_the_truth("six hours of polls", Run { readings: day / 4 }, 500),
-    keeps_the_truth("a day, polled at the start", Run { readings: day, polls_end: early }, 500),
+    keeps_the_truth("six hours of polls", Run { messages: day / 4 }, 500),
+    keeps_the_truth("a day, polled at the start", Run { messages: day, polls_end: early }, 500),
 
-    // On so steady a link, most readings limit a path.
+    // On so steady a link, most messages limit a path.
     keeps_the_truth(
       "three hours with little jitter",
-      Run { readings: day / 8, polls_end: early, jitter: 100 },
+      Run { messages: day / 8, polls_end: early, jitter: 100 },
       70_000,
     ),
   ]
