@@ -14,6 +14,7 @@ must only panic explicitly
 import ./fit/corridor { Corridor, Message }
 import ./fit/fence { max_height }
 import ./fit/geometry { Coordinate, Point, Slope, SlopeRange }
+import ./fit/history
 import ./fit/path as paths
 import ./fit/region { Region }
 import ./fit/wander { Wander }
@@ -28,7 +29,7 @@ const billion = 1_000_000_000
 pub type Tick = Int where 0 <= it <= 100_000_000_000_000_000
 pub type PartsPerMillion = Int where 0 <= it <= million
 pub type PartsPerBillion = Int where 0 <= it <= billion
-pub type HistoryLength = Int where it >= 1
+pub type HistoryLength = history.HistoryLength  // From 1 up.
 
 type Timestamp = Int where -max_timestamp <= it <= max_timestamp
 
@@ -491,8 +492,8 @@ pub fn Estimator.drift_ppb(self) -> Interval? {
   }
 }
 
-// The number of points that are being kept, of 16 bytes each. With a wander limit, up to `history`
-// timestamps are kept as well, and as many again and an index if there are one-way messages.
+// The number of points that are being kept. With a wander limit, up to `history` timestamps are
+// kept as well, and as many again and an index if there are one-way messages.
 pub fn Estimator.point_count(self) -> Int {
   match @fit {
     :lines(region) => region.point_count()

@@ -19,9 +19,9 @@ pub fn Backlog.new() -> Backlog {
   Backlog { loose: Fence.new(), sifted: Tree.new(), distant: Outline.new() }
 }
 
-// The ceilings that are left of the horizon are distant. Sooner or later only their hull is kept,
-// so they may limit a path less at distant times, but no less at any other.
-pub fn Backlog.add(edit self, point: Point, wander: Wander, horizon: Coordinate? = none) {
+// The ceilings that are left of `distant_before` are distant. Sooner or later only their hull is
+// kept, so they may limit a path less at distant times, but no less at any other.
+pub fn Backlog.add(edit self, point: Point, wander: Wander, distant_before: Coordinate?) {
   claim every path: Path {
     if (old self).clears(path) and path.is_under(point.x, point.y) { @clears(path) }
   }
@@ -34,7 +34,7 @@ pub fn Backlog.add(edit self, point: Point, wander: Wander, horizon: Coordinate?
   if @loose.points.size < batch_size / 2 { return }
   for sifted in @loose.points { @sifted.insert(sifted) }
   @loose = Fence.new()
-  if horizon is some(x) { @distant.add_all(@sifted.remove(-max_coordinate, x - 1)) }
+  if distant_before is some(x) { @distant.add_all(@sifted.remove(-max_coordinate, x - 1)) }
 }
 
 // Removes the ceilings that are left of x, and returns them.

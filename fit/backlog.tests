@@ -14,7 +14,7 @@ fn stream(edit rng: random.Rng, count: Int, jitter: Int) -> List<Point> {
 
 fn backlog_of(points: [Point], wander: Wander) -> Backlog {
   var backlog = Backlog.new()
-  for point in points { backlog.add(point, wander) }
+  for point in points { backlog.add(point, wander, none) }
   backlog
 }
 
@@ -25,7 +25,7 @@ test "a backlog limits a path as all of its ceilings would" (seed: u32) {
   if rng.below(4) == 0 { rng.shuffle(edit points) }
   var backlog = Backlog.new(), taken = List<Point>()
   for done, point in points {
-    backlog.add(point, wander)
+    backlog.add(point, wander, none)
 
     // The ceilings that are taken still count, as they do in a corridor.
     if rng.below(150) == 0 {
@@ -63,7 +63,7 @@ test "just the ceilings that are left of x are taken" {
 test "the ceilings are counted while they come and go" {
   var rng = random.new(1), backlog = Backlog.new()
   for done, point in stream(edit rng, 30_000, 1) {
-    backlog.add(point, wandering(1))
+    backlog.add(point, wandering(1), none)
     if done % 100 == 0 {
       _ = backlog.take_before(point.x - 10_000_000)
       expect backlog.point_count() == min(done, 10_000) + 1

@@ -4,7 +4,7 @@
 import ./backlog { Backlog }
 import ./fence { Fence, max_height }
 import ./geometry { Coordinate, Point, max_coordinate }
-import ./history { Count, History, Stream }
+import ./history { History, HistoryLength, Stream }
 import ./outline { Outline }
 import ./path { Path }
 import ./view { View }
@@ -27,7 +27,7 @@ pub type Corridor {
   stream: Stream,
 }
 
-pub fn Corridor.new(wander: Wander, history: Count) -> Corridor {
+pub fn Corridor.new(wander: Wander, history: HistoryLength) -> Corridor {
   claim every path: Path {
     result.has(path) == (path.keeps_its_pace() and wander.allows(path.pace))
   }
@@ -44,15 +44,15 @@ pub fn Corridor.new(wander: Wander, history: Count) -> Corridor {
 }
 
 // A corridor with one ceiling and no floor.
-pub fn Corridor.under(wander: Wander, history: Count, reply: Point) -> Corridor {
+pub fn Corridor.under(wander: Wander, history: HistoryLength, ceiling: Point) -> Corridor {
   claim every path: Path {
-    if path.keeps_its_pace() and wander.allows(path.pace) and path.is_under(reply.x, reply.y) {
+    if path.keeps_its_pace() and wander.allows(path.pace) and path.is_under(ceiling.x, ceiling.y) {
       result.has(path)
     }
   }
 
   var corridor = Corridor.new(wander, history)
-  corridor.ceilings.insert(reply)
+  corridor.ceilings.insert(ceiling)
   corridor
 }
 
@@ -81,7 +81,7 @@ pub fn Corridor.add(edit self, request: Point, reply: Point, arrival: Coordinate
   @mirrored_floors.insert(mirrored_request)
   @ceilings.insert(reply)
   @history.add(arrival)
-  if @history.horizon() is some(horizon) { @old_ceilings.add_all(@backlog.take_before(horizon)) }
+  if @history.old_before() is some(edge) { @old_ceilings.add_all(@backlog.take_before(edge)) }
   @forget_old_points()
   none
 }
@@ -102,7 +102,7 @@ pub fn Corridor.add_one_way(edit self, ceiling: Point) -> Bool {
   if @ceilings_in(View.from(ceiling)).implies(ceiling, @wander) { return true }
 
   @wander = wander
-  @backlog.add(ceiling, wander, @stream.horizon())
+  @backlog.add(ceiling, wander, @stream.distant_before())
   @forget_old_points()
   true
 }
@@ -125,23 +125,21 @@ fn Corridor.has_only_replies(self) -> Bool {
   @backlog.is_empty() and @old_ceilings.corners.is_empty()
 }
 
-fn Corridor.is_old(self, x: Coordinate) -> Bool {
-  @history.horizon() is some(horizon) and x < horizon
-}
+fn Corridor.is_old(self, x: Coordinate) -> Bool { @history.old_before() is some(edge) and x < edge }
 
 fn Corridor.forget_old_points(edit self) {
   claim every path: Path {
     if (old self).has(path) { @has(path) }
   }
 
-  horizon = @history.horizon() else return
+  edge = @history.old_before() else return
 
   // From old points, the highest path leaves at its fastest rate, and the lowest at its slowest.
-  @mirrored_floors.forget(point => horizon - point.mirrored().x, @wander.slowest, @wander)
+  @mirrored_floors.forget(point => edge - point.mirrored().x, @wander.slowest, @wander)
   if @has_only_replies() {
-    @ceilings.forget(point => horizon - point.x, @wander.fastest, @wander)
+    @ceilings.forget(point => edge - point.x, @wander.fastest, @wander)
   } else {
-    @old_ceilings.add_all(@ceilings.take_before(horizon))
+    @old_ceilings.add_all(@ceilings.take_before(edge))
     @old_ceilings.forget(@wander, corner => {
       var view = View.from(corner)
       view.look_at(@ceilings.points)

@@ -3,12 +3,12 @@
 
 import ./geometry { Coordinate }
 
-pub type Count = Int where it >= 1
+pub type HistoryLength = Int where it >= 1
 
 // It holds up to `length` arrivals, from the earliest to the latest.
-pub type History { length: Count, arrivals: List<Coordinate> }
+pub type History { length: HistoryLength, arrivals: List<Coordinate> }
 
-pub fn History.new(length: Count) -> History { History { length, arrivals: [] } }
+pub fn History.new(length: HistoryLength) -> History { History { length, arrivals: [] } }
 
 pub fn History.add(edit self, arrival: Coordinate) {
   @arrivals.insert(@arrivals.partition_point(other => other <= arrival), arrival)
@@ -16,7 +16,7 @@ pub fn History.add(edit self, arrival: Coordinate) {
 }
 
 // The times before this one are old. Returns none if no time is.
-pub fn History.horizon(self) -> Coordinate? {
+pub fn History.old_before(self) -> Coordinate? {
   if @arrivals.size < @length { none } else { @arrivals[0] }
 }
 
@@ -28,13 +28,13 @@ const group_size = 1000
 // counts as one arrival, at its earliest timestamp.
 pub type Stream { groups: History, earliest: Coordinate, count: Int } where 0 <= count < group_size
 
-pub fn Stream.new(length: Count) -> Stream {
+pub fn Stream.new(length: HistoryLength) -> Stream {
   Stream { groups: History.new(length), earliest: 0, count: 0 }
 }
 
 pub fn Stream.add(edit self, sent: Coordinate) {
   // Otherwise a stale message that's sent again and again would hold every group back.
-  if @horizon() is some(horizon) and sent <= horizon { return }
+  if @distant_before() is some(edge) and sent <= edge { return }
 
   @earliest = if @count == 0 { sent } else { min(@earliest, sent) }
   @count = (@count + 1) % group_size
@@ -42,4 +42,4 @@ pub fn Stream.add(edit self, sent: Coordinate) {
 }
 
 // The times before this one are distant. Returns none if no time is.
-pub fn Stream.horizon(self) -> Coordinate? { @groups.horizon() }
+pub fn Stream.distant_before(self) -> Coordinate? { @groups.old_before() }

@@ -7,7 +7,7 @@ test "a time is old once enough requests arrived later, in any order" (arrivals:
   var history = History.new(length)
   for arrival in arrivals { history.add(arrival) }
   for time in -5..=5 {
-    is_old = history.horizon() is some(horizon) and time < horizon
+    is_old = history.old_before() is some(edge) and time < edge
     expect is_old == (arrivals.count(arrival => arrival > time) >= length)
   }
 
@@ -21,8 +21,8 @@ test "a time is only distant once enough messages were sent later, in any order"
   times = List.filled_by(rng.below(6000), i => i + rng.below(spread))
   var stream = Stream.new(length)
   for time in times { stream.add(time) }
-  if stream.horizon() is some(horizon) {
-    expect times.count(time => time >= horizon) >= 1000 * length
+  if stream.distant_before() is some(edge) {
+    expect times.count(time => time >= edge) >= 1000 * length
   }
 }
 
@@ -33,5 +33,5 @@ test "the distant times keep up with a stream, whatever strays are in it" {
     stream.add(if time % 500 == 0 { stray } else { time })
   }
 
-  expect stream.horizon() is some(horizon) and 16_900 <= horizon <= 18_001
+  expect stream.distant_before() is some(edge) and 16_900 <= edge <= 18_001
 }
