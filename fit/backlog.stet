@@ -43,9 +43,7 @@ pub fn Backlog.take_before(edit self, x: Coordinate) -> List<Point> {
     if (old self).clears(path) { @clears(path) and path.is_under_all(result) }
   }
 
-  @distant.remove(-max_coordinate, x - 1)
-    + @sifted.remove(-max_coordinate, x - 1)
-    + @loose.take_before(x)
+  @distant.take_before(x) + @sifted.remove(-max_coordinate, x - 1) + @loose.take_before(x)
 }
 
 pub fn Backlog.show(self, edit view: View) {
@@ -55,18 +53,18 @@ pub fn Backlog.show(self, edit view: View) {
 
   view.look_at(@loose.points)
   @sifted.show(edit view)
-  @distant.corners.show(edit view)
+  @distant.show(edit view)
 }
 
 pub fn Backlog.is_empty(self) -> Bool {
-  @loose.points.is_empty() and @sifted.is_empty() and @distant.corners.is_empty()
+  @loose.points.is_empty() and @sifted.is_empty() and @distant.is_empty()
 }
 
 pub fn Backlog.point_count(self) -> Int {
-  @loose.points.size + @sifted.point_count() + @distant.corners.point_count()
+  @loose.points.size + @sifted.point_count() + @distant.point_count()
 }
 
 // Whether a path passes on or under every ceiling.
 pub spec fn Backlog.clears(self, path: Path) -> Bool {
-  path.is_under_all(@loose.points) and @sifted.clears(path) and @distant.corners.clears(path)
+  path.is_under_all(@loose.points) and @sifted.clears(path) and @distant.clears(path)
 }

@@ -1,11 +1,10 @@
 // The wandering paths that pass on or under every ceiling so far, and on or over every floor. Where
 // x is old or distant, it may let more paths through, since it drops points that only matter there.
 
-import ./backlog { Backlog }
+import ./ceilings { Ceilings }
 import ./fence { Fence, max_height }
-import ./geometry { Coordinate, Point, max_coordinate }
+import ./geometry { Coordinate, Point }
 import ./history { History, HistoryLength, Stream }
-import ./outline { Outline }
 import ./path { Path }
 import ./view { View }
 import ./wander { Wander }
@@ -16,14 +15,9 @@ pub type Message = request | reply
 // ceiling and a floor, and so each of them has a path that passes between the fences.
 pub type Corridor {
   pub readonly wander: Wander,
-  ceilings: Fence,
+  ceilings: Ceilings,
   mirrored_floors: Fence,
   history: History,
-
-  // The ceilings of one-way messages wait in the backlog until they're old. They can leave too many
-  // corners for a Fence, so those go in the outline, and then the old replies do too.
-  backlog: Backlog,
-  old_ceilings: Outline,
   stream: Stream,
 }
 
@@ -34,11 +28,9 @@ pub fn Corridor.new(wander: Wander, history: HistoryLength) -> Corridor {
 
   Corridor {
     wander,
-    ceilings: Fence.new(),
+    ceilings: Ceilings.new(),
     mirrored_floors: Fence.new(),
     history: History.new(history),
-    backlog: Backlog.new(),
-    old_ceilings: Outline.new(),
     stream: Stream.new(history),
   }
 }
@@ -51,9 +43,7 @@ pub fn Corridor.under(wander: Wander, history: HistoryLength, ceiling: Point) ->
     }
   }
 
-  var corridor = Corridor.new(wander, history)
-  corridor.ceilings.insert(ceiling)
-  corridor
+  Corridor { ..Corridor.new(wander, history), ceilings: Ceilings.starting_with(ceiling) }
 }
 
 // Adds a request's floor and its reply's ceiling. If that would leave no path, it changes nothing,
@@ -69,8 +59,8 @@ pub fn Corridor.add(edit self, request: Point, reply: Point, arrival: Coordinate
   }
 
   mirrored_request = request.mirrored()
-  var wander =
-    @wander.narrowed(mirrored_request, @ceilings_in(View.from(request)).points) else return :request
+  var wander = @wander.narrowed(mirrored_request, @ceilings.picked_by(View.from(request)).points)
+    else return :request
   wander = wander.narrowed(reply, @mirrored_floors.points) else return :reply
   wander = wander.narrowed(reply, [mirrored_request]) else return :reply
 
@@ -79,9 +69,8 @@ pub fn Corridor.add(edit self, request: Point, reply: Point, arrival: Coordinate
 
   @wander = wander
   @mirrored_floors.insert(mirrored_request)
-  @ceilings.insert(reply)
   @history.add(arrival)
-  if @history.old_before() is some(edge) { @old_ceilings.add_all(@backlog.take_before(edge)) }
+  @ceilings.add_reply(reply, @history.old_before())
   @forget_old_points()
   none
 }
@@ -99,30 +88,12 @@ pub fn Corridor.add_one_way(edit self, ceiling: Point) -> Bool {
   if @is_old(ceiling.x) { return true }
 
   @stream.add(ceiling.x)
-  if @ceilings_in(View.from(ceiling)).implies(ceiling, @wander) { return true }
+  if @ceilings.picked_by(View.from(ceiling)).implies(ceiling, @wander) { return true }
 
   @wander = wander
-  @backlog.add(ceiling, wander, @stream.distant_before())
+  @ceilings.add_one_way(ceiling, wander, @stream.distant_before())
   @forget_old_points()
   true
-}
-
-// The few ceilings that a view picks.
-fn Corridor.ceilings_in(self, start: View) -> Fence {
-  claim every path: Path {
-    if @has(path) and start.clears(path) { path.is_under_all(result.points) }
-  }
-
-  var view = copy start
-  view.look_at(@ceilings.points)
-  @backlog.show(edit view)
-  @old_ceilings.corners.show(edit view)
-  Fence.of(view.points())
-}
-
-// If so, every ceiling is in the fence, which is quicker by itself.
-fn Corridor.has_only_replies(self) -> Bool {
-  @backlog.is_empty() and @old_ceilings.corners.is_empty()
 }
 
 fn Corridor.is_old(self, x: Coordinate) -> Bool { @history.old_before() is some(edge) and x < edge }
@@ -134,19 +105,9 @@ fn Corridor.forget_old_points(edit self) {
 
   edge = @history.old_before() else return
 
-  // From old points, the highest path leaves at its fastest rate, and the lowest at its slowest.
+  // From old floors, the lowest path leaves at its slowest rate.
   @mirrored_floors.forget(point => edge - point.mirrored().x, @wander.slowest, @wander)
-  if @has_only_replies() {
-    @ceilings.forget(point => edge - point.x, @wander.fastest, @wander)
-  } else {
-    @old_ceilings.add_all(@ceilings.take_before(edge))
-    @old_ceilings.forget(@wander, corner => {
-      var view = View.from(corner)
-      view.look_at(@ceilings.points)
-      @backlog.show(edit view)
-      view.right
-    })
-  }
+  @ceilings.forget(edge, @wander)
 }
 
 // The greatest height of any path at x, rounded up, or none if there's no limit.
@@ -159,38 +120,7 @@ pub fn Corridor.highest_at(self, x: Coordinate) -> i128? {
 
   claim if result is some(y) { -max_height <= y <= max_height }
 
-  if @has_only_replies() { return @highest_under(@ceilings, x) }
-
-  // As in a Fence, this is Newton's method. It looks from just under the least limit so far.
-  top = View.from(Point { x, y: max_coordinate })
-  var highest = try @highest_under(@ceilings_in(top), x)
-  while Coordinate.of(highest - 1) is some(y) {
-    decreases highest + max_coordinate
-
-    lower = try @highest_under(@ceilings_in(View.from(Point { x, y })), x)
-    if lower > y { return highest }
-    highest = lower
-  }
-
-  // There's no point to look from out here, but nor can a pair of ceilings be the limit.
-  along = View.along(x, @wander.greatest_rate(), @wander.least_rate())
-  min(highest, try @highest_under(@ceilings_in(along), x))
-}
-
-fn Corridor.highest_under(self, fence: Fence, x: Coordinate) -> i128? {
-  claim every path: Path {
-    if @has(path) and path.is_under_all(fence.points) and result is some(y) { path.is_under(x, y) }
-  } by {
-    prove every point in fence.points { path.spot(x).clears(point) } by {
-      path.clears_from(x, point)
-    }
-
-    prove fence.is_cleared_from(path.spot(x))
-  }
-
-  claim if result is some(y) { -max_height <= y <= max_height }
-
-  fence.highest_at(x, @wander)
+  @ceilings.highest_at(x, @wander)
 }
 
 // The least height of any path at x, rounded down, or none if there's no limit.
@@ -208,26 +138,19 @@ pub fn Corridor.lowest_at(self, x: Coordinate) -> i128? {
   -(try @mirrored_floors.highest_at(-x, @wander))
 }
 
-pub fn Corridor.point_count(self) -> Int {
-  @ceilings.points.size
-    + @mirrored_floors.points.size
-    + @backlog.point_count()
-    + @old_ceilings.corners.point_count()
-}
+pub fn Corridor.point_count(self) -> Int { @ceilings.point_count() + @mirrored_floors.points.size }
 
 pub spec fn Corridor.has(self, path: Path) -> Bool {
   path.keeps_its_pace()
     and @wander.allows(path.pace)
-    and path.is_under_all(@ceilings.points)
-    and @backlog.clears(path)
-    and @old_ceilings.corners.clears(path)
+    and @ceilings.clears(path)
     and every point in @mirrored_floors.points { path.is_over(-point.x, -point.y) }
 }
 
 // A path that fits a message has rates at which it can pass between that and each opposite point.
 proof fn Corridor.lets_through(self, path: Path, request: Point, reply: Point) {
   require @has(path), path.is_over(request.x, request.y)
-  claim every point in @ceilings_in(View.from(request)).points {
+  claim every point in @ceilings.picked_by(View.from(request)).points {
     path.pace.can_pass_between(request.mirrored(), point.mirrored())
   } by {
     path.passes_between(point, request)

@@ -3,7 +3,7 @@
 // logarithmic time.
 
 import ./fence { Fence }
-import ./geometry { Point, max_coordinate, slope_between }
+import ./geometry { Coordinate, Point, max_coordinate, slope_between }
 import ./hull { Hull }
 import ./path { Path }
 import ./ratio { Ratio }
@@ -11,14 +11,14 @@ import ./tree { Tree }
 import ./view { View }
 import ./wander { Wander }
 
-pub type Outline { pub readonly corners: Tree }
+pub type Outline { corners: Tree }
 
 pub fn Outline.new() -> Outline { Outline { corners: Tree.new() } }
 
 // The ceilings should be in order, apart from a few.
 pub fn Outline.add_all(edit self, points: [Point]) {
   claim every path: Path {
-    if (old @corners).clears(path) and path.is_under_all(points) { @corners.clears(path) }
+    if (old self).clears(path) and path.is_under_all(points) { @clears(path) }
   }
 
   // Most are no corners even among themselves, and this is the quicker way to see that.
@@ -32,7 +32,7 @@ pub fn Outline.add_all(edit self, points: [Point]) {
 // A new corner takes the place of those between its tangents.
 fn Outline.add(edit self, point: Point) {
   claim every path: Path {
-    if (old @corners).clears(path) and path.is_under(point.x, point.y) { @corners.clears(path) }
+    if (old self).clears(path) and path.is_under(point.x, point.y) { @clears(path) }
   }
 
   var view = View.from(point)
@@ -53,7 +53,7 @@ fn Outline.add(edit self, point: Point) {
 // old. They all have to be old. `newer` gives a corner's tangent among the ceilings that aren't.
 pub fn Outline.forget(edit self, wander: Wander, newer: fn(Point) -> Point?) {
   claim every path: Path {
-    if (old @corners).clears(path) { @corners.clears(path) }
+    if (old self).clears(path) { @clears(path) }
   }
 
   // The highest path leaves at its fastest rate, which is at least this.
@@ -72,11 +72,26 @@ pub fn Outline.forget(edit self, wander: Wander, newer: fn(Point) -> Point?) {
   if useless is some(corner) { _ = @corners.remove(corner.x, max_coordinate) }
 }
 
-// Removes the corners whose x is from `first` to `last`, and returns them in order.
-pub fn Outline.remove(edit self, first: Int, last: Int) -> List<Point> {
+// Removes the corners that are left of x, and returns them in order.
+pub fn Outline.take_before(edit self, x: Coordinate) -> List<Point> {
   claim every path: Path {
-    if (old @corners).clears(path) { @corners.clears(path) and path.is_under_all(result) }
+    if (old self).clears(path) { @clears(path) and path.is_under_all(result) }
   }
 
-  @corners.remove(first, last)
+  @corners.remove(-max_coordinate, x - 1)
 }
+
+pub fn Outline.show(self, edit view: View) {
+  claim every path: Path {
+    if @clears(path) and (old view).clears(path) { view.clears(path) }
+  }
+
+  @corners.show(edit view)
+}
+
+pub fn Outline.is_empty(self) -> Bool { @corners.is_empty() }
+
+pub fn Outline.point_count(self) -> Size { @corners.point_count() }
+
+// Whether a path passes on or under every corner.
+pub spec fn Outline.clears(self, path: Path) -> Bool { @corners.clears(path) }

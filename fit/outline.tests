@@ -15,10 +15,10 @@ test "an outline has just the corners of the hull" (seed: u32) {
 
     outline.add_all(points)
     for point in points { hull.insert(point) }
-    expect outline.corners.point_count() == hull.points.size
+    expect outline.point_count() == hull.points.size
   }
 
-  expect outline.remove(-300, 300) == hull.points.into_list()
+  expect outline.take_before(301) == hull.points.into_list()
 }
 
 test "an outline forgets the same old corners as a fence does" (seed: u32) {
@@ -41,5 +41,5 @@ test "an outline forgets the same old corners as a fence does" (seed: u32) {
     view.right
   })
 
-  expect outline.remove(0, 200) == fence.take_before(200)
+  expect outline.take_before(201) == fence.take_before(200)
 }
