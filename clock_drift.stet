@@ -6,18 +6,19 @@
 // under. So is each one-way message. An Estimator keeps just the points that still limit the line,
 // and answers with ranges that cover every line that fits. If the rate may wander, it does the same
 // for paths that can bend.
+//
+// The public calls are Estimator's new, add, add_one_way, to_local, offset_at, rates, drift_ppb and
+// point_count, in that order. They turn timestamps into points, and fit/fit.stet does the rest.
 
 pub module
 
 must only panic explicitly
 
-import ./fit/corridor { Corridor, Message }
-import ./fit/fence { max_height }
-import ./fit/geometry { Coordinate, Point, Slope, SlopeRange }
+import ./fit/fit { Fit, Limits }
+import ./fit/geometry { Point, Slope, SlopeRange }
 import ./fit/history
+import ./fit/messages { Request, Verdict }
 import ./fit/path as paths
-import ./fit/region { Region }
-import ./fit/wander { Wander }
 
 // The limits on timestamps and ticks keep every comparison exact in 128 bits. In nanoseconds since
 // 1970, this one is in the year 2112.
@@ -80,10 +81,6 @@ OutOfRange is Shown {
   }
 }
 
-// What fits the epoch's exchanges. Lines need fewer points and less time, so they have their own
-// case, for a wander limit of 0.
-type Fit = lines(Region) | paths(Corridor)
-
 pub type Estimator {
   pub readonly options: Options,
   fit: Fit,
@@ -91,8 +88,7 @@ pub type Estimator {
   // The number of jumps that have been noticed.
   pub readonly epoch: Int,
 }
-  claim (@fit is :lines(_)) == @options.is_straight()
-  claim if @fit is :lines(region) { region.is_consistent() and region.needs_every_point() }
+  claim @fit.is_straight() == @options.is_straight() and @fit.is_consistent()
   claim every line: Line {
     if @considers(line) { @options.permits(line) }
   }
@@ -107,13 +103,7 @@ pub fn Estimator.new(options: Options = Options {}) -> Estimator {
     every path: Path { result.considers_path(path) == options.permits_path(path) }
   }
 
-  fit: Fit = if options.max_wander_ppb == 0 {
-    :lines(Region.new(options.slopes()))
-  } else {
-    :paths(Corridor.new(options.wander(), options.history))
-  }
-
-  Estimator { options, fit, epoch: 0 }
+  Estimator { options, fit: Fit.new(options.limits()), epoch: 0 }
 }
 
 // Takes in a round trip, and says whether it showed that a clock has jumped. Exchanges of one epoch
@@ -149,7 +139,7 @@ pub fn Estimator.add(edit self, exchange: Exchange) -> Outcome fails OutOfRange 
   claim if @options.is_straight() {
     any line: Line { @considers(line) }
   } by {
-    if @fit is :lines(region) { region.reaches_its_slopes() }
+    @fit.reaches_its_rates()
   }
 
   // A new epoch's lines are limited by nothing but this exchange, or its reply.
@@ -192,28 +182,21 @@ pub fn Estimator.add(edit self, exchange: Exchange) -> Outcome fails OutOfRange 
   local_received = checked(exchange.local_received)
 
   // Each message is given the longest delay that its readings allow.
-  request = Point { x: remote_received + @options.remote_tick, y: local_sent }
+  floor = Point { x: remote_received + @options.remote_tick, y: local_sent }
+  request = Request { floor, arrival: remote_received }
   reply = Point { x: remote_sent, y: local_received + @options.local_tick }
 
   // A steady clock's readings can go back by up to a tick, if they aren't all rounded alike.
   ran_forward = local_sent <= local_received + @options.local_tick
     and remote_received <= remote_sent + @options.remote_tick
 
-  misfit = if ran_forward {
-    @fit.add(request, reply, remote_received) else return :same_epoch
-  } else {
-    Message.reply
-  }
+  verdict = if ran_forward { @fit.add_exchange(request, reply) } else { Verdict.ceiling_misfit }
+  if verdict == :fits { return :same_epoch }
 
   // The jump may have come between the two messages, so the request is only kept if it's what
   // showed the jump.
-  kept_request = if misfit == :request { some(request) } else { none }
-  @fit = match @fit {
-    :lines(_) => :lines(first_region(@options.slopes(), kept_request, reply))
-    :paths(_) => :paths(first_corridor(@options, kept_request, reply, remote_received))
-  }
-
-  @epoch = @epoch.checked_add(1) else too_many_epochs()
+  kept_request = if verdict == :floor_misfit { some(request) } else { none }
+  begin_epoch(edit @fit, edit @epoch, @options, kept_request, reply)
   :new_epoch
 }
 
@@ -242,7 +225,7 @@ pub fn Estimator.add_one_way(edit self, message: OneWay) -> Outcome fails OutOfR
   claim if @options.is_straight() {
     any line: Line { @considers(line) }
   } by {
-    if @fit is :lines(region) { region.reaches_its_slopes() }
+    @fit.reaches_its_rates()
   }
 
   // A new epoch's lines are limited by this message, and by nothing else.
@@ -271,14 +254,9 @@ pub fn Estimator.add_one_way(edit self, message: OneWay) -> Outcome fails OutOfR
   remote_sent = checked(message.remote_sent)
   local_received = checked(message.local_received)
   ceiling = Point { x: remote_sent, y: local_received + @options.local_tick }
-  if @fit.add_one_way(ceiling) { return :same_epoch }
+  if @fit.add_one_way(ceiling) == :fits { return :same_epoch }
 
-  @fit = match @fit {
-    :lines(_) => :lines(region_under(@options.slopes(), ceiling))
-    :paths(_) => :paths(Corridor.under(@options.wander(), @options.history, ceiling))
-  }
-
-  @epoch = @epoch.checked_add(1) else too_many_epochs()
+  begin_epoch(edit @fit, edit @epoch, @options, none, ceiling)
   :new_epoch
 }
 
@@ -376,9 +354,14 @@ pub fn Estimator.offset_at(self, remote: Int) -> Interval? fails OutOfRange {
   low = try @fit.lowest_at(time)
   high = try @fit.highest_at(time)
 
-  // As in to_local, the ends are in order.
+  // As in to_local, the ends are in order. And some line comes within 1 of each.
   prove every line: Line {
     if @considers(line) { line.run > 0 and low <= high }
+  }
+
+  prove if @options.is_straight() {
+    (any line: Line { @considers(line) and not line.is_over(time, low + 1) })
+      and any line: Line { @considers(line) and not line.is_under(time, high - 1) }
   }
 
   interval(low - time, high - time)
@@ -420,22 +403,9 @@ pub fn Estimator.rates(self) -> RateRange {
     }
   }
 
-  match @fit {
-    :lines(region) => {
-      proof region.reaches_its_slopes()
-      RateRange { low: rate_of(region.slopes.low), high: region.slopes.high.map(rate_of) }
-    }
-    :paths(corridor) => {
-      (below, _) = corridor.wander.least_rate().neighbors()
-      low = Rate { local: below.rise, remote: below.run }
-      (_, above) = corridor.wander.greatest_rate()?.neighbors()
-        else return RateRange { low, high: none }
-      RateRange {
-        low,
-        high: if above.run > 0 { Rate { local: above.rise, remote: above.run } } else { none },
-      }
-    }
-  }
+  proof @fit.reaches_its_rates()
+  (low, high) = @fit.rates()
+  RateRange { low: rate_of(low), high: high.map(rate_of) }
 }
 
 // How much faster the local clock can be running than the remote one, in parts per billion. Returns
@@ -477,71 +447,41 @@ pub fn Estimator.drift_ppb(self) -> Interval? {
     }
   }
 
-  match @fit {
-    :lines(region) => {
-      proof region.reaches_its_slopes()
-      low = region.slopes.low
-      high = try region.slopes.high
-      interval(low.times_rounded_down(billion) - billion, high.times_rounded_up(billion) - billion)
-    }
-    :paths(corridor) => {
-      low = corridor.wander.least_rate()
-      high = try corridor.wander.greatest_rate()
-      interval(low.times_rounded_down(billion) - billion, high.times_rounded_up(billion) - billion)
-    }
+  proof @fit.reaches_its_rates()
+  (low, high) = try @fit.rates_in_billionths()
+
+  // These are the same steps as in offset_at.
+  prove every line: Line {
+    if @considers(line) { line.run > 0 and low <= high }
   }
+
+  prove if @options.is_straight() {
+    (any line: Line {
+      @considers(line) and not drifts_at_least(line, low - billion + 1)
+    })
+      and any line: Line {
+        @considers(line) and not drifts_at_most(line, high - billion - 1)
+      }
+  }
+
+  interval(low - billion, high - billion)
 }
 
 // The number of points that are being kept. With a wander limit, up to `history` timestamps are
 // kept as well, and as many again and an index if there are one-way messages.
-pub fn Estimator.point_count(self) -> Int {
-  match @fit {
-    :lines(region) => region.point_count()
-    :paths(corridor) => corridor.point_count()
-  }
-}
+pub fn Estimator.point_count(self) -> Int { @fit.point_count() }
 
-// Returns the first message that doesn't fit, if there is one. This then has to be replaced.
-fn Fit.add(edit self, request: Point, reply: Point, arrival: Coordinate) -> Message? {
-  match edit self {
-    :lines(region) => {
-      if not region.add_floor(request) { return :request }
-      if region.add_ceiling(reply) { none } else { :reply }
-    }
-    :paths(corridor) => corridor.add(request, reply, arrival)
-  }
-}
-
-// Returns false if the message doesn't fit. This then has to be replaced.
-fn Fit.add_one_way(edit self, ceiling: Point) -> Bool {
-  match edit self {
-    :lines(region) => region.add_ceiling(ceiling)
-    :paths(corridor) => corridor.add_one_way(ceiling)
-  }
-}
-
-fn Fit.lowest_at(self, x: Coordinate) -> i128? {
-  claim never panics
-  claim if self is :lines(region) { result == region.lowest_at(x) }
-  claim if self is :paths(corridor) { result == corridor.lowest_at(x) }
-  claim if result is some(y) { y.abs() <= max_height }
-
-  match self {
-    :lines(region) => region.lowest_at(x)
-    :paths(corridor) => corridor.lowest_at(x)
-  }
-}
-
-fn Fit.highest_at(self, x: Coordinate) -> i128? {
-  claim never panics
-  claim if self is :lines(region) { result == region.highest_at(x) }
-  claim if self is :paths(corridor) { result == corridor.highest_at(x) }
-  claim if result is some(y) { -max_height <= y <= max_height }
-
-  match self {
-    :lines(region) => region.highest_at(x)
-    :paths(corridor) => corridor.highest_at(x)
-  }
+// Begins an epoch with the points that showed a jump. This isn't a method, since a fit that's half
+// updated breaks Estimator's claims.
+inline fn begin_epoch(
+  edit fit: Fit,
+  edit epoch: Int,
+  options: Options,
+  request: Request?,
+  ceiling: Point,
+) {
+  fit = Fit.starting_with(options.limits(), request, ceiling)
+  epoch = epoch.checked_add(1) else too_many_epochs()
 }
 
 fn checked(timestamp: Int) -> Timestamp {
@@ -551,7 +491,7 @@ fn checked(timestamp: Int) -> Timestamp {
 // At a billion jumps a second, this would take nearly 300 years.
 fn too_many_epochs() -> never { panic("the count of epochs doesn't fit in an Int") }
 
-fn rate_of(slope: Slope) -> Rate { Rate { local: slope.rise, remote: slope.run } }
+fn rate_of(fraction: (Int, Int)) -> Rate { Rate { local: fraction.0, remote: fraction.1 } }
 
 fn interval(low: i128, high: i128) -> Interval? {
   Interval { low: try Int.of(low), high: try Int.of(high) }
@@ -566,51 +506,7 @@ fn Options.slopes(self) -> SlopeRange {
   }
 }
 
-fn Options.wander(self) -> Wander { Wander.new(billion + @max_wander_ppb, @slopes()) }
-
-// The region that an epoch begins with. It leaves out a request that contradicts the reply.
-fn first_region(slopes: SlopeRange, request: Point?, reply: Point) -> Region {
-  proved require slopes.is_ordered()
-  claim result.is_consistent()
-  claim every line: Line {
-    result.has(line)
-      == (slopes.allows(line)
-        and line.is_under(reply.x, reply.y)
-        and if request is some(floor) and can_meet_both(slopes, floor, reply) {
-          line.is_over(floor.x, floor.y)
-        })
-  }
-
-  var region = region_under(slopes, reply)
-  if request is some(floor) and not region.add_floor(floor) { return region_under(slopes, reply) }
-  region
-}
-
-fn region_under(slopes: SlopeRange, reply: Point) -> Region {
-  var region = Region.new(slopes)
-  if not region.add_ceiling(reply) { never }
-  region
-}
-
-// The corridor that an epoch begins with. It too leaves out a request that contradicts the reply.
-fn first_corridor(
-  options: Options,
-  request: Point?,
-  reply: Point,
-  arrival: Coordinate,
-) -> Corridor {
-  claim every path: Path {
-    if options.permits_path(path)
-        and path.is_under(reply.x, reply.y)
-        and if request is some(floor) { path.is_over(floor.x, floor.y) } {
-      result.has(path)
-    }
-  }
-
-  var corridor = Corridor.new(options.wander(), options.history)
-  if request is some(floor) and corridor.add(floor, reply, arrival) is none { return corridor }
-  Corridor.under(options.wander(), options.history, reply)
-}
+fn Options.limits(self) -> Limits { Limits.new(@slopes(), billion + @max_wander_ppb, @history) }
 
 // The claims above are written in terms of these definitions, which are never compiled.
 
@@ -638,14 +534,10 @@ pub spec fn OneWay.is_in_range(self) -> Bool {
 pub spec fn Options.is_straight(self) -> Bool { @max_wander_ppb == 0 }
 
 // Whether the rate is fixed, and a line is among those that the answers have to cover.
-pub spec fn Estimator.considers(self, line: Line) -> Bool {
-  @fit is :lines(region) and region.has(line)
-}
+pub spec fn Estimator.considers(self, line: Line) -> Bool { @fit.has_line(line) }
 
 // The same for a path, if the rate may wander.
-pub spec fn Estimator.considers_path(self, path: Path) -> Bool {
-  @fit is :paths(corridor) and corridor.has(path)
-}
+pub spec fn Estimator.considers_path(self, path: Path) -> Bool { @fit.has_path(path) }
 
 // Whether the exchange's request, taken by itself, fits some line of this epoch.
 pub spec fn Estimator.explains_request(self, exchange: Exchange) -> Bool {
@@ -718,10 +610,4 @@ pub spec fn Exchange.reply_fits_path(self, path: Path, options: Options) -> Bool
 
 pub spec fn OneWay.fits_path(self, path: Path, options: Options) -> Bool {
   path.is_under(@remote_sent, @local_received + options.local_tick)
-}
-
-spec fn can_meet_both(slopes: SlopeRange, floor: Point, ceiling: Point) -> Bool {
-  any line: Line {
-    slopes.allows(line) and line.is_over(floor.x, floor.y) and line.is_under(ceiling.x, ceiling.y)
-  }
 }

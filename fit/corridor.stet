@@ -5,11 +5,10 @@ import ./ceilings { Ceilings }
 import ./fence { Fence, max_height }
 import ./geometry { Coordinate, Point }
 import ./history { History, HistoryLength, Stream }
+import ./messages { Request, Verdict }
 import ./path { Path }
 import ./view { View }
 import ./wander { Wander }
-
-pub type Message = request | reply
 
 // As in a Region, a floor is a ceiling once it's mirrored. The rates allow for every pair of a
 // ceiling and a floor, and so each of them has a path that passes between the fences.
@@ -46,54 +45,55 @@ pub fn Corridor.under(wander: Wander, history: HistoryLength, ceiling: Point) ->
   Corridor { ..Corridor.new(wander, history), ceilings: Ceilings.starting_with(ceiling) }
 }
 
-// Adds a request's floor and its reply's ceiling. If that would leave no path, it changes nothing,
-// and returns the first of them that doesn't fit. The arrival is the request's remote timestamp.
-pub fn Corridor.add(edit self, request: Point, reply: Point, arrival: Coordinate) -> Message? {
+// Adds a request's floor and its reply's ceiling. If that would leave no path, it changes nothing.
+pub fn Corridor.add_exchange(edit self, request: Request, reply: Point) -> Verdict {
   claim every path: Path {
-    if (old self).has(path) and path.is_over(request.x, request.y) {
-      result is not some(:request)
-        and if path.is_under(reply.x, reply.y) { result is none and @has(path) }
+    if (old self).has(path) and path.is_over(request.floor.x, request.floor.y) {
+      result != :floor_misfit
+        and if path.is_under(reply.x, reply.y) { result == :fits and @has(path) }
     }
   } by {
-    (old self).lets_through(path, request, reply)
+    (old self).lets_through(path, request.floor, reply)
   }
 
-  mirrored_request = request.mirrored()
-  var wander = @wander.narrowed(mirrored_request, @ceilings.picked_by(View.from(request)).points)
-    else return :request
-  wander = wander.narrowed(reply, @mirrored_floors.points) else return :reply
-  wander = wander.narrowed(reply, [mirrored_request]) else return :reply
+  Request { floor, arrival } = request
+  mirrored_floor = floor.mirrored()
+  ceilings = @ceilings.picked_by(View.from(floor))
+  var wander = @wander.narrowed(mirrored_floor, ceilings.points) else return :floor_misfit
+  wander = wander.narrowed(reply, @mirrored_floors.points) else return :ceiling_misfit
+  wander = wander.narrowed(reply, [mirrored_floor]) else return :ceiling_misfit
 
   // An old exchange may contradict points that were dropped, so it can't be counted in full.
-  if @is_old(min(arrival, reply.x)) { return none }
+  if @is_old(min(arrival, reply.x)) { return :fits }
 
   @wander = wander
-  @mirrored_floors.insert(mirrored_request)
+  @mirrored_floors.insert(mirrored_floor)
   @history.add(arrival)
   @ceilings.add_reply(reply, @history.old_before())
   @forget_old_points()
-  none
+  :fits
 }
 
-// Adds a one-way message's ceiling. If that would leave no path, it changes nothing, and returns
-// false.
-pub fn Corridor.add_one_way(edit self, ceiling: Point) -> Bool {
+// Adds a one-way message's ceiling. If that would leave no path, it changes nothing.
+pub fn Corridor.add_one_way(edit self, ceiling: Point) -> Verdict {
   claim every path: Path {
-    if (old self).has(path) and path.is_under(ceiling.x, ceiling.y) { result and @has(path) }
+    if (old self).has(path) and path.is_under(ceiling.x, ceiling.y) {
+      result == :fits and @has(path)
+    }
   } by {
     (old self).lets_under(path, ceiling)
   }
 
-  wander = @wander.narrowed(ceiling, @mirrored_floors.points) else return false
-  if @is_old(ceiling.x) { return true }
+  wander = @wander.narrowed(ceiling, @mirrored_floors.points) else return :ceiling_misfit
+  if @is_old(ceiling.x) { return :fits }
 
   @stream.add(ceiling.x)
-  if @ceilings.picked_by(View.from(ceiling)).implies(ceiling, @wander) { return true }
+  if @ceilings.picked_by(View.from(ceiling)).implies(ceiling, @wander) { return :fits }
 
   @wander = wander
   @ceilings.add_one_way(ceiling, wander, @stream.distant_before())
   @forget_old_points()
-  true
+  :fits
 }
 
 fn Corridor.is_old(self, x: Coordinate) -> Bool { @history.old_before() is some(edge) and x < edge }

@@ -16,6 +16,13 @@ pub fn Region.new(slopes: SlopeRange) -> Region {
   Region { slopes, ceilings: Hull.new(), mirrored_floors: Hull.new() }
 }
 
+// A region with one ceiling and no floor.
+pub fn Region.under(slopes: SlopeRange, ceiling: Point) -> Region {
+  var region = Region.new(slopes)
+  if not region.add_ceiling(ceiling) { never }
+  region
+}
+
 // Returns false if no line is left. The region is then half updated, and has to be replaced.
 pub fn Region.add_ceiling(edit self, point: Point) -> Bool {
   claim if result and (old self).is_consistent() { @is_consistent() }
@@ -230,20 +237,24 @@ proof fn Region.has_a_parallel(self, to: Line) {
   }
 }
 
-// Some line has the least slope, and some has the greatest, or else one is steeper than any Int.
+// Whether some line has the least slope, and some has the greatest, or else one is steeper than any
+// Int.
+pub spec fn Region.has_lines_at_both_ends(self) -> Bool {
+  (any line: Line {
+    @has(line) and line.rise == @slopes.low.rise and line.run == @slopes.low.run
+  })
+    and if @slopes.high is some(high) {
+      any line: Line {
+        @has(line) and line.rise == high.rise and line.run == high.run
+      }
+    } else {
+      any line: Line { @has(line) and line.rise == huge() and line.run == 1 }
+    }
+}
+
 pub proof fn Region.reaches_its_slopes(self) {
   require @is_consistent()
-  claim any line: Line {
-    @has(line) and line.rise == @slopes.low.rise and line.run == @slopes.low.run
-  }
-
-  claim if @slopes.high is some(high) {
-    any line: Line {
-      @has(line) and line.rise == high.rise and line.run == high.run
-    }
-  } else {
-    any line: Line { @has(line) and line.rise == huge() and line.run == 1 }
-  }
+  claim @has_lines_at_both_ends()
 
   origin = Point { x: 0, y: 0 }
   @has_a_parallel(@slopes.low.through(origin))
