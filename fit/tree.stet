@@ -10,6 +10,9 @@ import ./geometry { Point, max_coordinate, slope_between }
 import ./path { Path }
 import ./view { View }
 
+// An x has this many bits, so no way down from the root has more forks. The prover doesn't know
+// that the nodes make a tree, so each loop over them counts up to a bound, to show that it ends.
+// The search always breaks out by then, or has just come to its leaf.
 const max_forks = 64
 
 // A leaf is split when it gets this many ceilings.
@@ -22,6 +25,9 @@ type Node = leaf(List<Point>) | fork(Fork)
 
 // The root is the first node, and is the only leaf in use that can be empty. The nodes are in a
 // list since recursion could run out of stack, which callers are promised won't happen.
+//
+// `count` is the number of ceilings. It's an i128 for the prover, which only knows that each node
+// has up to 2^56, the largest Size. So for all it can tell, their sum might overflow an Int.
 pub type Tree { nodes: List<Node>, unused_pairs: List<Size>, count: i128 }
   claim @nodes.size > 0 and @count == @nodes.sum(node => node.count())
   claim every node in @nodes { node.is_within(@nodes.size) }
@@ -31,7 +37,9 @@ pub fn Tree.new() -> Tree { Tree { nodes: [:leaf([])], unused_pairs: [], count: 
 
 pub fn Tree.is_empty(self) -> Bool { @count == 0 }
 
-pub fn Tree.point_count(self) -> Size { Size.of(@count) else panic("the points are all in memory") }
+pub fn Tree.point_count(self) -> Size {
+  Size.of(@count) else panic("a tree counts {@count} ceilings, which is more than memory can hold")
+}
 
 // Adds a ceiling. Of two with the same x, only the lower is kept.
 pub fn Tree.insert(edit self, point: Point) {
@@ -86,43 +94,75 @@ pub fn Tree.remove(edit self, first: Int, last: Int) -> List<Point> {
     if (old self).clears(path) { @clears(path) and path.is_under_all(result) }
   }
 
-  var pending: List<Size> = [0], visited = List<Size>()
+  // This goes from left to right, and comes to a fork after its children.
+  var taken = List<Point>()
+  found = @nodes_between(first, last)
+  for at in reverse found {
+    invariant every id in found { id < @nodes.size }
+    invariant every path: Path {
+      if (old self).clears(path) { @clears(path) and path.is_under_all(taken) }
+    }
+
+    match @nodes[at] {
+      :leaf(_) => taken.append(@take_from_leaf(at, first, last))
+      :fork(fork) => @repair_fork(at, fork, first, last)
+    }
+  }
+
+  taken
+}
+
+// The nodes that may have ceilings from `first` to `last`. They're from right to left, and each
+// fork is before its children.
+fn Tree.nodes_between(self, first: Int, last: Int) -> List<Size> {
+  claim every id in result { id < @nodes.size }
+
+  // No node is found twice, so the list's size bounds this loop as max_forks does the others.
+  var pending: List<Size> = [0], found = List<Size>()
   for _ in 0..@nodes.size {
-    invariant (every id in pending { id < @nodes.size })
-      and every id in visited { id < @nodes.size }
+    invariant (every id in pending { id < @nodes.size }) and every id in found { id < @nodes.size }
 
     at = pending.pop() else break
-    visited.push(at)
+    found.push(at)
     if @nodes[at] is :fork(fork) {
       if fork.child_for(first) == fork.children { pending.push(fork.children) }
       if fork.child_for(last) > fork.children { pending.push(fork.children + 1) }
     }
   }
 
-  // This goes from left to right, and comes to a fork after its children.
-  var taken = List<Point>()
-  for at in reverse visited {
-    invariant every id in visited { id < @nodes.size }
-    invariant every path: Path {
-      if (old self).clears(path) { @clears(path) and path.is_under_all(taken) }
-    }
+  found
+}
 
-    match @nodes[at] {
-      :leaf(points) => {
-        taken.append(points.filter(point => first <= point.x <= last))
-        _ = @swap(at, :leaf(points.filter(point => not first <= point.x <= last)))
-      }
-      :fork(fork) => if @nodes[fork.children].is_empty() {
-        @lift_child(at, fork, fork.children + 1)
-      } else if @nodes[fork.children + 1].is_empty() {
-        @lift_child(at, fork, fork.children)
-      } else if first <= fork.left.x <= last or first <= fork.right.x <= last {
-        @find_bridge(at, fork.children, fork.left)
-      }
-    }
+// This may leave the leaf empty, until its fork is repaired.
+fn Tree.take_from_leaf(edit self, at: Size, first: Int, last: Int) -> List<Point> {
+  proved require at < @nodes.size
+  claim @nodes.size == old @nodes.size
+  claim every path: Path {
+    if (old self).clears(path) { @clears(path) and path.is_under_all(result) }
   }
 
+  :leaf(points) = @nodes[at] else return []
+  taken = points.filter(point => first <= point.x <= last)
+  _ = @swap(at, :leaf(points.filter(point => not first <= point.x <= last)))
   taken
+}
+
+// Once the ceilings from `first` to `last` have left a fork's children, it may have an empty child,
+// or have lost an end of its bridge.
+fn Tree.repair_fork(edit self, at: Size, fork: Fork, first: Int, last: Int) {
+  proved require at < @nodes.size, fork.children + 1 < @nodes.size
+  claim @nodes.size == old @nodes.size
+  claim every path: Path {
+    if (old self).clears(path) { @clears(path) }
+  }
+
+  if @nodes[fork.children].is_empty() {
+    @lift_child(at, fork, fork.children + 1)
+  } else if @nodes[fork.children + 1].is_empty() {
+    @lift_child(at, fork, fork.children)
+  } else if first <= fork.left.x <= last or first <= fork.right.x <= last {
+    @find_bridge(at, fork.children, fork.left)
+  }
 }
 
 // Shows a view enough of the ceilings for it to pick as it would from all of them.
@@ -268,7 +308,8 @@ fn Tree.swap(edit self, at: Size, take node: Node) -> Node {
     }
   }
 
-  proof sum_bounds(@nodes, other => other.count(), 0, 1 << 56)
+  // Each node's count is a Size, so their sum can't overflow.
+  proof sum_bounds(@nodes, other => other.count(), 0, Size.largest())
   @count += node.count() - @nodes[at].count()
   replace(edit @nodes[at], node)
 }
