@@ -1,5 +1,6 @@
 import random
 import ./geometry { Slope, SlopeRange }
+import ./slow_model { highest_under, keeps_under }
 
 // The ceilings are over a bowl, and a few dip far enough into it to hide many corners.
 test "an outline has just the corners of the hull" (seed: u32) {
@@ -21,7 +22,7 @@ test "an outline has just the corners of the hull" (seed: u32) {
   expect outline.take_before(301) == hull.points.into_list()
 }
 
-test "an outline forgets the same old corners as a fence does" (seed: u32) {
+test "an outline forgets the old corners that limit no newer time, as a fence does" (seed: u32) {
   var rng = random.new(seed)
   low = rng.below(300)
   high = [none, some(low + rng.below(300))][rng.below(2)]
@@ -41,5 +42,16 @@ test "an outline forgets the same old corners as a fence does" (seed: u32) {
     view.right
   })
 
-  expect outline.take_before(201) == fence.take_before(200)
+  kept = outline.take_before(201)
+  expect kept == fence.take_before(200)
+  for x in [200, 201 + rng.below(30), 1000] {
+    expect highest_under(kept + newer, x, wander) == highest_under(older + newer, x, wander)
+  }
+
+  // No corner is spare, either for the others or because no path is slow enough to rest on it.
+  for corner in kept {
+    expect not keeps_under(kept.filter(other => other != corner) + newer, corner, wander)
+  }
+
+  if kept is [first, second, ..] { expect second.y - first.y > low * (second.x - first.x) }
 }

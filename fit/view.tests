@@ -1,5 +1,6 @@
 import ./fence { Fence }
 import ./geometry { Slope, SlopeRange }
+import ./slow_model { highest_under, keeps_under }
 import ./wander { Wander }
 
 // Small numbers make ties.
@@ -23,6 +24,7 @@ test "a view from a point settles what all the ceilings would" (
   var view = View.from(point)
   view.look_at(ceilings)
   expect Fence.of(view.points()).implies(point, wander) == Fence.of(ceilings).implies(point, wander)
+  expect keeps_under(view.points(), point, wander) == keeps_under(ceilings, point, wander)
 
   few = wander.narrowed(point.mirrored(), view.points())
   all = wander.narrowed(point.mirrored(), ceilings)
@@ -38,8 +40,9 @@ test "a view along the rates has the best ceiling on each side" (
   var view = View.along(x, wander.greatest_rate(), wander.least_rate())
   view.look_at(ceilings)
   for side in [-1, 0, 1] {
-    expect Fence.of(view.points().filter(point => (point.x - x).sign() == side))
-        .highest_at(x, wander)
-      == Fence.of(ceilings.filter(point => (point.x - x).sign() == side)).highest_at(x, wander)
+    few = view.points().filter(point => (point.x - x).sign() == side)
+    all = ceilings.filter(point => (point.x - x).sign() == side)
+    expect Fence.of(few).highest_at(x, wander) == Fence.of(all).highest_at(x, wander)
+    expect highest_under(few, x, wander) == highest_under(all, x, wander)
   }
 }
