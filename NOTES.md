@@ -20,8 +20,10 @@ These hold for any mix of exchanges and one-way messages. What they say of an ex
 - An exchange that no path could fit even by itself counts as a jump, and isn't refused. A clock may have been set in the middle of it, and then the old epoch's answers would be wrong.
 - A request that reveals a jump is kept if some path joins it to its reply. If a clock jumped again during that exchange, the ranges can miss the truth until the next epoch, and with no `max_drift_ppm`, by any amount.
 - One exchange or one-way message adds at most 1 to `epoch`, which starts at 0.
-- Whether an exchange is old is judged before its own request is counted.
+- In an epoch with no request, one-way messages reveal no jump.
+- Whether an exchange is old is judged before its own request is counted. One-way messages never make a time old.
 - An old exchange that begins no epoch changes nothing, so its request doesn't count toward the history. Nor does a request that a new epoch left out.
-- Nothing is ignored for being distant, and exchanges lose nothing by it.
+- Nothing is ignored for being distant, and exchanges lose nothing by it. But an exchange from a distant time may be compared with only some of the one-way messages around it.
+- One-way messages are counted in groups of 1,000 as they're added, whether or not exchanges come between them. A group only makes the times before its earliest message distant.
 - A request's point stands a tick after its arrival timestamp, and is old once that time is. So a remote tick that spans many polls keeps a point for each of them, which rule 3 needs.
-- A tick can be up to 10^17, and `max_drift_ppm` up to 1,000,000. No option can be negative.
+- With a wander limit, `rates` are in their lowest terms. One that doesn't fit in two Ints is rounded outward to the nearest fraction that does, which changes it by less than 1 part in 10^18. At the extremes, a `low` under 1 / (2^63 - 1) becomes 0, and a `high` over 2^63 - 1 becomes none. The other answers are worked out from the exact rates.
