@@ -82,6 +82,8 @@ pub fn wandering_after_a_split_exchange(
   proof journeys_fit(clocks, journeys, inputs, before.options)
   var estimator = copy before
   if estimator.add(split) == :same_epoch { return none }
+
+  // The request fitted the old path, so the new epoch leaves it out.
   proof journey_fits(old_clocks, split_journey, :exchange(split), before.options)
   add_all_along(edit estimator, inputs, clocks)
   ask_along(estimator, remote, clocks)

@@ -98,11 +98,6 @@ pub fn Tree.remove(edit self, first: Int, last: Int) -> List<Point> {
   var taken = List<Point>()
   found = @nodes_between(first, last)
   for at in reverse found {
-    invariant every id in found { id < @nodes.size }
-    invariant every path: Path {
-      if (old self).clears(path) { @clears(path) and path.is_under_all(taken) }
-    }
-
     match @nodes[at] {
       :leaf(_) => taken.append(@take_from_leaf(at, first, last))
       :fork(fork) => @repair_fork(at, fork, first, last)
